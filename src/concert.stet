@@ -1,0 +1,95 @@
+// A piece as it's played: the true beat, the players, and what the conductor's face does to them.
+// There's no clock here, so the caller says when a beat has passed.
+import ./musician { Expression, Musician, Part }
+import ./seating { Aim, Direction }
+
+pub const beats_per_bar = 4
+
+// Beats are counted from 0 through the whole piece, and bars from 1.
+pub fn bar_of(beat: Size) -> Int { beat / beats_per_bar + 1 }
+
+pub fn first_beat_of(bar: Int) -> Size { (bar - 1) * beats_per_bar }
+
+pub type Concert {
+  pub readonly last_bar: Int,
+  pub readonly musicians: List<Musician>,
+  pub readonly beat: Size = 0,
+  pub readonly aim: Aim = 5,
+}
+
+pub fn Concert.new(last_bar: Int, parts: [Part]) -> Concert {
+  Concert { last_bar, musicians: parts.map(part => Musician.new(part)) }
+}
+
+// The true bar.
+pub fn Concert.bar(self) -> Int {
+  claim 4 * (result - 1) <= @beat < 4 * result
+
+  bar_of(@beat)
+}
+
+pub fn Concert.has_beats_left(self) -> Bool { bar_of(@beat + 1) <= @last_bar }
+
+pub fn Concert.next_beat(edit self) {
+  require @has_beats_left()
+
+  claim @beat == old @beat + 1 and @aim == old @aim
+  claim @musicians.size == old @musicians.size
+
+  // Counts only move by themselves at a barline.
+  claim if @bar() == old @bar() { identical(@musicians, old @musicians) }
+  claim if @bar() != old @bar() {
+    every i in 0..@musicians.size {
+      musician.enters_by_count((old @musicians)[i], @musicians[i], @bar())
+    }
+  }
+
+  @beat += 1
+  if @beat % beats_per_bar != 0 { return }
+  bar = @bar()
+  for edit player in @musicians { player.begin_bar(bar) }
+}
+
+pub fn Concert.sweep(edit self, direction: Direction) {
+  // Looking at somebody does nothing to them.
+  claim identical(self, Concert { ..old self, aim: @aim })
+
+  @aim = seating.swept(@aim, direction)
+}
+
+// Whether an expression made now would reach this player.
+pub fn Concert.has_eye_of(self, player: Musician) -> Bool {
+  seating.is_in_gaze(player.part.instrument.line, @aim) and player.is_looking_up(@beat)
+}
+
+// The same in the words of the rule, for the claims below.
+spec fn is_reached(player: Musician, aim: Aim, beat: Size) -> Bool {
+  aim <= player.part.instrument.line <= aim + 1
+    and not player.part.is_ducking(beat)
+    and player.bars_to_play == 0
+    and player.entrances.size < player.part.cues.size
+}
+
+pub fn Concert.express(edit self, expression: Expression) {
+  // The piece goes on regardless.
+  claim identical(self, Concert { ..old self, musicians: @musicians })
+  claim @musicians.size == old @musicians.size
+
+  // **Everyone in the gaze who is looking up, by exactly one bar.**
+  claim every i, before in old @musicians {
+    if is_reached(before, @aim, @beat) {
+      @musicians[i].count == before.count + (if expression is :nod { 1 } else { -1 })
+        and musician.enters_by_count(before, @musicians[i], @bar())
+    }
+  }
+
+  // **Nobody else.**
+  claim every i, before in old @musicians {
+    if not is_reached(before, @aim, @beat) { identical(@musicians[i], before) }
+  }
+
+  bar = @bar()
+  for i in 0..@musicians.size {
+    if @has_eye_of(@musicians[i]) { @musicians[i].heed(expression, bar) }
+  }
+}
