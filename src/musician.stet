@@ -80,11 +80,21 @@ pub spec fn enters_by_count(before: Musician, after: Musician, bar: Int) -> Bool
   }
 }
 
+// The conductor's nudges add up until the next entrance, which takes them all.
+spec fn tallies_nudges(before: Musician, after: Musician, added: Int) -> Bool {
+  if after.entrances.size > before.entrances.size {
+    after.entrances[before.entrances.size].nudges == before.nudges + added and after.nudges == 0
+  } else {
+    after.nudges == before.nudges + added
+  }
+}
+
 // Crosses the barline into this true bar. Only a player who is counting can slip.
 pub fn Musician.begin_bar(edit self, bar: Int) {
   claim enters_by_count(old self, self, bar)
   claim identical(@part, old @part)
   claim if not @part.slips.has(bar) { @count == old @count + 1 }
+  claim tallies_nudges(old self, self, 0)
 
   if @bars_to_play > 0 { @bars_to_play -= 1 }
   @fresh_slip = if @is_counting() { @part.slips.get(bar) } else { none }
@@ -96,6 +106,7 @@ pub fn Musician.heed(edit self, expression: Expression, bar: Int) {
   claim enters_by_count(old self, self, bar)
   claim identical(@part, old @part)
   claim @count == old @count + if expression is :nod { 1 } else { -1 }
+  claim tallies_nudges(old self, self, @count - old @count)
 
   @fresh_slip = none
   @nudges += expression.step
