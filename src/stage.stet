@@ -1,0 +1,164 @@
+// Draws the orchestra, and the conductor's gaze across it.
+import extra/tui { Color, Frame, Style }
+import ./concert { Concert }
+import ./musician { Expression, Musician }
+import ./palette
+import ./seating { Aim, Instrument, Row }
+
+pub const columns = 80
+pub const rows = 24
+
+// Every line of sight starts at this cell.
+pub const center = 40
+const eye_row = 20
+
+// The gaze is drawn from the back wall to the top of the conductor's head.
+const wall_row = 1
+pub const podium_row = 17
+
+// A stand lights up when its cue is this near.
+const warning_bars = 3
+
+// An expression that's still on the conductor's face, and the players who saw it.
+pub data Gesture { expression: Expression, reached: List<Instrument> }
+
+// A player's bubble is above this row, and their stand and name are below it.
+table face_row(row: Row) -> Int {
+  :back   => 3
+  :middle => 8
+  :front  => 13
+}
+
+// Returns the column where a line of sight crosses a row. The edges of the gaze lie between lines.
+fn column_of(line: F64, row: Int) -> Int {
+  spread = 0.385 * F64(eye_row - row)
+  center + ((line - 6.0) * spread).round().to_int_clamped(-center, center)
+}
+
+fn face_cell(instrument: Instrument) -> (Int, Int) {
+  row = face_row(instrument.row)
+  (column_of(F64(instrument.line), row), row)
+}
+
+pub fn put_centered(edit frame: Frame, column: Int, row: Int, text: Str, style: Style) {
+  frame.put(column - text.char_count() / 2, row, text, style)
+}
+
+// Returns a frame of the stage's size, in which the rows from `podium_row` on are empty.
+pub fn draw(performance: Concert, gesture: Gesture?) -> Frame {
+  var frame = Frame.new((columns, rows))
+  for row in 0..rows { frame.put(0, row, " ".repeat(columns), palette.plain) }
+
+  light = match gesture?.expression {
+    none => palette.gaze
+    some(:nod) => palette.nod
+    some(:glare) => palette.glare
+  }
+
+  draw_gaze(edit frame, performance.aim, light)
+  for player in performance.musicians {
+    draw_player(edit frame, performance, player, gesture, light)
+  }
+
+  frame
+}
+
+fn draw_gaze(edit frame: Frame, aim: Aim, light: Color) {
+  style = Style { ..palette.muted, background: light }
+  for row in wall_row..podium_row {
+    left = column_of(F64(aim) - 0.5, row)
+    right = column_of(F64(aim) + 1.5, row)
+    for column in left..=right {
+      frame.put(column, row, if column == left or column == right { "·" } else { " " }, style)
+    }
+  }
+}
+
+fn draw_player(
+  edit frame: Frame,
+  performance: Concert,
+  player: Musician,
+  gesture: Gesture?,
+  light: Color,
+) {
+  instrument = player.part.instrument
+  (column, row) = face_cell(instrument)
+  background = if seating.is_in_gaze(instrument.line, performance.aim) {
+    light
+  } else {
+    palette.dark
+  }
+
+  figure = [
+    above_head(player, performance),
+    head(player, performance, gesture),
+    stand(player),
+    (instrument.title, if player.is_counting() { palette.plain } else { palette.muted }),
+  ]
+  for i, (text, style) in figure {
+    lit = if style.background == palette.dark { Style { ..style, background } } else { style }
+    put_centered(edit frame, column, row - 1 + i, text, lit)
+  }
+}
+
+// A player who is counting has a bubble, and one who is playing has notes.
+fn above_head(player: Musician, performance: Concert) -> (Text, Style) {
+  if player.is_playing() {
+    is_even = performance.beat % 2 == 0
+    if is_on_cue(player) {
+      return (if is_even { "♪ ♫ ♪" } else { "♫ ♪ ♫" }, palette.good)
+    }
+
+    return (if is_even { "♪!?♫!" } else { "!♫?!♪" }, palette.bad)
+  }
+
+  if not player.is_counting() { return ("", palette.plain) }
+  drift = player.count - performance.bar()
+  style = if drift > 0 { palette.ahead } else if drift < 0 { palette.behind } else { palette.plain }
+
+  // A slip is heard for half a bar, as the number before it and the one after.
+  if player.fresh_slip is some(slip) and performance.beat % concert.beats_per_bar < 2 {
+    return ("({player.count - slip.step},{player.count})", style)
+  }
+
+  hint: Text = if drift > 0 { "+{drift}" } else if drift < 0 { "{drift}" } else { "" }
+  ("({player.count}){hint}", style)
+}
+
+// Whether the player's latest entrance was on the true bar.
+fn is_on_cue(player: Musician) -> Bool {
+  latest = player.entrances.size - 1
+  player.entrances[latest].bar == player.part.cues[latest]
+}
+
+// Eyes show only on a player who is looking up. They drop on the beat before the player ducks, and
+// the hair stirs on the beat before the player comes back.
+fn head(player: Musician, performance: Concert, gesture: Gesture?) -> (Text, Style) {
+  if player.is_playing() {
+    return ("(-o-)", if is_on_cue(player) { palette.good } else { palette.bad })
+  }
+
+  if not player.is_counting() { return ("(-_-)", palette.muted) }
+  ducks_next = player.part.is_ducking(performance.beat + 1)
+  if not player.is_looking_up(performance.beat) {
+    return (if ducks_next { "_,,,_" } else { `_\|/_` }, palette.muted)
+  }
+
+  face = if gesture is some(made) and made.reached.has(player.part.instrument) {
+    if made.expression is :nod { "(^_^)" } else { "(O_O)" }
+  } else if ducks_next {
+    "(._.)"
+  } else {
+    "(o_o)"
+  }
+
+  if performance.has_eye_of(player) { (">{face}<", palette.gold) } else { (face, palette.bright) }
+}
+
+// A stand shows the bar of the player's next entrance.
+fn stand(player: Musician) -> (Text, Style) {
+  cue = player.next_cue() else return ("[ end ]", palette.muted)
+  number = "{cue}".pad_start(2)
+  if cue - player.count <= warning_bars { return ("[IN {number}]", palette.gold) }
+  ("[in {number}]", palette.muted)
+}
