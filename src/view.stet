@@ -3,6 +3,7 @@ import extra/term_ui as ui
 import extra/tui { Frame, Key }
 import ./app { App, Show }
 import ./palette
+import ./podium
 import ./stage
 
 // How long a nod or a glare stays on the conductor's face. Another can be made at any time.
@@ -16,7 +17,7 @@ pub fn show(edit state: App) {
 }
 
 fn conduct(edit current: Show) {
-  ui.canvas((edit frame) => put_in_middle(edit frame, stage.draw(current.concert, current.gesture)))
+  ui.canvas((edit frame) => put_in_middle(edit frame, picture_of(current)))
 
   if is_pressed(:left, 'a') { current.concert.sweep(:left) }
   if is_pressed(:right, 'd') { current.concert.sweep(:right) }
@@ -27,6 +28,12 @@ fn conduct(edit current: Show) {
   if current.gesture is not none and ui.after("gesture {current.gestures_made}", gesture_time) {
     current.gesture = none
   }
+}
+
+fn picture_of(current: Show) -> Frame {
+  var picture = stage.draw(current.concert, current.gesture)
+  podium.draw(edit picture, current.piece.title, current.concert, current.gesture?.expression)
+  picture
 }
 
 fn is_pressed(key: Key, letter: Char) -> Bool { ui.is_pressed(key) or ui.is_pressed(:char(letter)) }
