@@ -1,8 +1,10 @@
 // The state of the interface. This module knows nothing about the screen or the clock.
 import random { Rng }
 import ./concert { Concert }
+import ./judging
 import ./musician { Expression }
 import ./program { Piece }
+import ./review { Review }
 import ./stage { Gesture }
 
 // A concert that's under way.
@@ -15,14 +17,19 @@ pub fn Show.express(edit self, expression: Expression) {
   @concert.express(expression)
 }
 
-pub data App { rng: Rng, show: Show }
+pub type Scene = on_stage(Show) | reviewed(Piece, Review)
+
+pub data App { rng: Rng, scene: Scene }
 
 pub fn App.new(seed: u64) -> App {
   var rng = random.new(seed)
   show = Show { piece: :serenade, concert: Piece.serenade.perform(edit rng) }
-  App { rng, show }
+  App { rng, scene: :on_stage(show) }
 }
 
+// The review follows the last beat.
 pub fn App.next_beat(edit self) {
-  if @show.concert.has_beats_left() { @show.concert.next_beat() }
+  :on_stage(show) = edit @scene else return
+  if show.concert.has_beats_left() { return show.concert.next_beat() }
+  @scene = :reviewed(show.piece, Review(judging.findings(show.concert.musicians)))
 }

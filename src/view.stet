@@ -2,8 +2,11 @@
 import extra/term_ui as ui
 import extra/tui { Frame, Key }
 import ./app { App, Show }
+import ./newspaper
 import ./palette
 import ./podium
+import ./program { Piece }
+import ./review { Review }
 import ./stage
 
 // How long a nod or a glare stays on the conductor's face. Another can be made at any time.
@@ -11,8 +14,14 @@ const gesture_time = 450ms
 
 // This runs again after every key or timer, so the state only changes inside a handler.
 pub fn show(edit state: App) {
-  conduct(edit state.show)
-  if ui.every("beat", state.show.piece.beat) { state.next_beat() }
+  match edit state.scene {
+    :on_stage(current) => {
+      conduct(edit current)
+      if ui.every("beat", current.piece.beat) { state.next_beat() }
+    }
+    :reviewed(piece, notice) => read_review(piece, notice)
+  }
+
   if ui.is_pressed(:char('q')) { ui.quit() }
 }
 
@@ -34,6 +43,21 @@ fn picture_of(current: Show) -> Frame {
   var picture = stage.draw(current.concert, current.gesture)
   podium.draw(edit picture, current.piece.title, current.concert, current.gesture?.expression)
   picture
+}
+
+fn read_review(piece: Piece, notice: Review) {
+  page("↑ ↓ scroll    q quit", () => newspaper.show(piece.title, notice))
+}
+
+// A column as wide as the stage, in the middle of the screen, with a line of help at the bottom.
+fn page(help: Str, children: fn()) {
+  ui.with_size((columns, rows) => {
+    margins = (max(columns - stage.columns, 0) / 2 + 1, max(rows - stage.rows, 0) / 4)
+    ui.column(height: :fill, padding: margins, style: palette.plain, () => {
+      children()
+      ui.label(help, style: palette.muted, align: :center)
+    })
+  })
 }
 
 fn is_pressed(key: Key, letter: Char) -> Bool { ui.is_pressed(key) or ui.is_pressed(:char(letter)) }

@@ -1,6 +1,7 @@
 // A Session runs the view with no terminal.
 import ./concert { Concert }
 import ./musician { Part }
+import ./seating
 
 const up = "\x1b[A"
 const down = "\x1b[B"
@@ -31,7 +32,10 @@ fn Game.wait(edit self, time: Duration) {
   }
 }
 
-fn Game.concert(self) -> Concert { @state.show.concert }
+fn Game.concert(self) -> Concert {
+  :on_stage(current) = @state.scene else panic("no concert is under way")
+  current.concert
+}
 
 fn Game.counts(self) -> List<Int> { @concert().musicians.map(player => player.count) }
 
@@ -39,10 +43,11 @@ fn Game.counts(self) -> List<Int> { @concert().musicians.map(player => player.co
 fn duet() -> Game {
   oboe = Part { instrument: :oboe, cues: [4], slips: Map.of_pairs([(2, musician.Slip.skip)]) }
   trumpet = Part { instrument: :trumpet, cues: [4] }
-  Game(App {
-    ..App.new(1),
-    show: Show { piece: :serenade, concert: Concert.new(6, [oboe, trumpet]) },
-  })
+  game_of(Concert.new(6, [oboe, trumpet]))
+}
+
+fn game_of(take performance: Concert) -> Game {
+  Game(App { ..App.new(1), scene: :on_stage(Show { piece: :serenade, concert: performance }) })
 }
 
 test "the arrows and the letters both sweep, nod and glare" {
@@ -76,4 +81,34 @@ test "those who saw an expression react for a moment" {
   expect game.screen().count("(^_^)") == 1 and not game.screen().contains("(O_O)")
   game.wait(200ms)
   expect not game.screen().contains("(^_^)")
+}
+
+test "the review follows the last beat, and lists the solo" {
+  var game = duet()
+  game.wait(17950ms)
+  expect game.concert().bar() == 6
+  game.wait(50ms)
+  expect game.screen().contains("★☆☆☆☆") and game.screen().contains("Entrances saved: 0")
+  expect game.screen().contains("Oboe, 1 bar early for bar 4: a duck with a grievance.")
+}
+
+test "a glare that's aimed past the trumpet saves the oboe" {
+  var game = duet()
+  game.wait(5500ms)
+  game.press("dg")
+  game.wait(13s)
+  expect game.screen().contains("★★★★★") and game.screen().contains("Oboe at bar 4")
+  expect game.screen().contains("Solos nobody ordered: 0")
+}
+
+test "a long review scrolls to its end" {
+  slips = Map.of_pairs([(2, musician.Slip.repeat)])
+  parts = seating.Instrument.all.map(instrument => Part { instrument, cues: [2, 6], slips })
+  var game = game_of(Concert.new(6, parts))
+  game.wait(18s)
+  expect game.screen().contains("Solos nobody ordered: 18")
+  expect not game.screen().contains("Never came in")
+  game.press(down.repeat(40))
+  expect game.screen().contains("Bass, due at bar 6, is believed to be still counting.")
+  expect game.screen().contains("Entrances that needed no help: 0")
 }
