@@ -17,14 +17,16 @@ pub fn Show.express(edit self, expression: Expression) {
   @concert.express(expression)
 }
 
-pub type Scene = on_stage(Show) | reviewed(Piece, Review)
+pub type Scene = foyer | on_stage(Show) | reviewed(Piece, Review)
 
-pub data App { rng: Rng, scene: Scene }
+// `selected` is a position in `Piece.all`.
+pub data App { rng: Rng, scene: Scene = :foyer, selected: Size = 0 }
 
-pub fn App.new(seed: u64) -> App {
-  var rng = random.new(seed)
-  show = Show { piece: :serenade, concert: Piece.serenade.perform(edit rng) }
-  App { rng, scene: :on_stage(show) }
+pub fn App.new(seed: u64) -> App { App { rng: random.new(seed) } }
+
+pub fn App.begin_concert(edit self) {
+  piece = Piece.all[@selected]
+  @scene = :on_stage(Show { piece, concert: piece.perform(edit @rng) })
 }
 
 // The review follows the last beat.

@@ -1,6 +1,6 @@
 // The colors of the hall. It paints its own background, so it looks the same in a light terminal.
 // Nothing is told by color alone.
-import extra/tui { Color, Style }
+import extra/tui { Color, Frame, Style }
 
 pub const dark = Color.numbered(233)
 
@@ -19,3 +19,7 @@ pub const behind = Style { color: :numbered(16), background: :numbered(117), bol
 pub const gaze = Color.numbered(238)
 pub const nod = Color.numbered(22)
 pub const glare = Color.numbered(52)
+
+pub fn fill(edit frame: Frame) {
+  for row in 0..frame.rows { frame.put(0, row, " ".repeat(frame.columns), plain) }
+}

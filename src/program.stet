@@ -5,10 +5,11 @@ import ./musician { Part, Slip, phrase_bars }
 import ./seating { Aim, Instrument }
 
 // `cues_each` includes the final chord, in which everybody plays.
-pub table Piece | title: Str                       | beat: Duration | bars: Int | cues_each: Int | slips: Size {
-  serenade      | "Serenade for Eight Worriers"    | 750ms          | 24        | 2              | 7
-  overture      | "Overture to a Misunderstanding" | 650ms          | 34        | 3              | 14
-  symphony      | "The Uncountable Symphony"       | 520ms          | 44        | 3              | 26
+pub table Piece | title: Str | tempo: Str | beat: Duration | bars: Int | cues_each: Int
+    | slips: Size {
+  serenade | "Serenade for Eight Worriers"    | "Andante"  | 750ms | 24 | 2 | 7
+  overture | "Overture to a Misunderstanding" | "Moderato" | 650ms | 34 | 3 | 14
+  symphony | "The Uncountable Symphony"       | "Allegro"  | 520ms | 44 | 3 | 26
 }
 
 pub fn Piece.instruments(self) -> List<Instrument> {

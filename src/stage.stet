@@ -47,7 +47,7 @@ pub fn put_centered(edit frame: Frame, column: Int, row: Int, text: Str, style: 
 // Returns a frame of the stage's size, in which the rows from `podium_row` on are empty.
 pub fn draw(performance: Concert, gesture: Gesture?) -> Frame {
   var frame = Frame.new((columns, rows))
-  for row in 0..rows { frame.put(0, row, " ".repeat(columns), palette.plain) }
+  palette.fill(edit frame)
 
   light = match gesture?.expression {
     none => palette.gaze

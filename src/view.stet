@@ -2,11 +2,10 @@
 import extra/term_ui as ui
 import extra/tui { Frame, Key }
 import ./app { App, Show }
+import ./foyer
 import ./newspaper
 import ./palette
 import ./podium
-import ./program { Piece }
-import ./review { Review }
 import ./stage
 
 // How long a nod or a glare stays on the conductor's face. Another can be made at any time.
@@ -15,14 +14,26 @@ const gesture_time = 450ms
 // This runs again after every key or timer, so the state only changes inside a handler.
 pub fn show(edit state: App) {
   match edit state.scene {
+    :foyer => choose_piece(edit state)
     :on_stage(current) => {
       conduct(edit current)
       if ui.every("beat", current.piece.beat) { state.next_beat() }
     }
-    :reviewed(piece, notice) => read_review(piece, notice)
+    :reviewed(piece, notice) => {
+      page(
+        "↑ ↓ scroll    enter another concert    q quit",
+        () => newspaper.show(piece.title, notice),
+      )
+      if ui.is_pressed(:enter) { state.scene = :foyer }
+    }
   }
 
   if ui.is_pressed(:char('q')) { ui.quit() }
+}
+
+fn choose_piece(edit state: App) {
+  page("↑ ↓ choose    enter begin    q quit", () => { state.selected = foyer.show(state.selected) })
+  if ui.is_pressed(:enter) { state.begin_concert() }
 }
 
 fn conduct(edit current: Show) {
@@ -45,10 +56,6 @@ fn picture_of(current: Show) -> Frame {
   picture
 }
 
-fn read_review(piece: Piece, notice: Review) {
-  page("↑ ↓ scroll    q quit", () => newspaper.show(piece.title, notice))
-}
-
 // A column as wide as the stage, in the middle of the screen, with a line of help at the bottom.
 fn page(help: Str, children: fn()) {
   ui.with_size((columns, rows) => {
@@ -63,7 +70,7 @@ fn page(help: Str, children: fn()) {
 fn is_pressed(key: Key, letter: Char) -> Bool { ui.is_pressed(key) or ui.is_pressed(:char(letter)) }
 
 fn put_in_middle(edit frame: Frame, picture: Frame) {
-  for row in 0..frame.rows { frame.put(0, row, " ".repeat(frame.columns), palette.plain) }
+  palette.fill(edit frame)
   left = max(frame.columns - picture.columns, 0) / 2
   top = max(frame.rows - picture.rows, 0) / 2
   frame.put_frame(left, top, picture)

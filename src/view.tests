@@ -112,3 +112,21 @@ test "a long review scrolls to its end" {
   expect game.screen().contains("Bass, due at bar 6, is believed to be still counting.")
   expect game.screen().contains("Entrances that needed no help: 0")
 }
+
+test "the foyer explains the stage, and begins the piece that's chosen" {
+  var game = Game(App.new(1))
+  expect game.screen().contains("ALL of these think you mean them.")
+  expect game.screen().contains("> Serenade for Eight Worriers")
+  game.press(down.repeat(5) + "\r")
+  expect game.screen().contains("The Uncountable Symphony") and game.counts().size == 18
+}
+
+test "after the review, the next concert is a new one" {
+  var game = Game(App.new(1))
+  game.press("\r")
+  first = game.concert()
+  for _ in 0..first.last_bar * 4 { game.state.next_beat() }
+  expect game.screen().contains("S E M I Q U A V E R")
+  game.press("\r\r")
+  expect game.concert().beat == 0 and game.concert() != first
+}

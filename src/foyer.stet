@@ -1,0 +1,50 @@
+// The opening page: how to read the stage, and the choice of pieces.
+import extra/term_ui as ui
+import extra/tui { Run, Style }
+import ./palette
+import ./podium
+import ./program { Piece }
+
+// Returns the position in `Piece.all` that's selected now.
+pub fn show(selected: Size) -> Size {
+  ui.label("C O N D U C T I N G   B Y   E Y E B R O W", style: palette.gold, align: :center)
+  ui.spacer()
+  ui.canvas(height: :fixed(5), (edit frame) => {
+    palette.fill(edit frame)
+    podium.draw_face(edit frame, frame.columns / 2, 0, 5, none)
+  })
+
+  ui.label("The baton is lost. Keep every bubble on the true bar, by face alone.", align: :center)
+  ui.spacer()
+
+  legend("(12)+1", palette.ahead, "skipped a number. Glare (↓ or g) to hold the count back.")
+  legend("(10)-1", palette.behind, "repeated a number. Nod (↑ or n) to advance it.")
+  legend("[in 16]", palette.plain, "comes in on counting to 16, whatever bar it really is.")
+  legend(">(o_o)<", palette.gold, "is in your gaze (← → or a d). ALL of these think you mean them.")
+  legend("_,,,_", palette.plain, "has ducked, and sees nothing. (._.) is about to.")
+  ui.spacer()
+
+  chosen = ui.list("pieces", Piece.all.size, selected, height: :fixed(3), i => {
+    ui.label(billing(Piece.all[i], i == selected), align: :center)
+  })
+
+  ui.spacer()
+  chosen
+}
+
+fn legend(sample: Str, style: Style, meaning: Str) {
+  ui.styled_text(
+    runs: [
+      Run { text: " ".repeat(10 - sample.char_count()) },
+      Run { text: sample, style },
+      Run { text: "  {meaning}" },
+    ],
+    wraps: false,
+  )
+}
+
+fn billing(piece: Piece, is_selected: Bool) -> Text {
+  mark = if is_selected { ">" } else { " " }
+  players = "{piece.instruments().size}".pad_start(2)
+  "{mark} {piece.title.pad_end(32)} {players} players   {piece.tempo.pad_end(8)}"
+}
