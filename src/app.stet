@@ -8,7 +8,13 @@ import ./review { Review }
 import ./stage { Gesture }
 
 // A concert that's under way.
-pub data Show { piece: Piece, concert: Concert, gesture: Gesture? = none, gestures_made: Int = 0 }
+pub data Show {
+  piece: Piece,
+  concert: Concert,
+  gesture: Gesture? = none,
+  gestures_made: Int = 0,
+  is_paused: Bool = false,
+}
 
 pub fn Show.express(edit self, expression: Expression) {
   watching = @concert.musicians.filter(player => @concert.has_eye_of(player))

@@ -12,8 +12,6 @@ const margin = 2
 const notes_column = 52
 const notes_shown = 4
 
-const help = "← → look    ↑ nod: count +1    ↓ glare: count -1    q quit"
-
 table large_digit(digit: Char) -> [Str; 3] {
   '1'  => ["▄█ ", " █ ", "▄█▄"]
   '2'  => ["▀▀█", "█▀▀", "█▄▄"]
@@ -46,7 +44,6 @@ pub fn draw(edit frame: Frame, title: Str, performance: Concert, expression: Exp
   draw_true_bar(edit frame, performance)
   draw_face(edit frame, stage.center, podium_row, performance.aim, expression)
   draw_notes(edit frame, findings)
-  stage.put_centered(edit frame, stage.center, stage.rows - 1, help, palette.muted)
 }
 
 fn draw_tally(edit frame: Frame, findings: [Finding]) {

@@ -11,14 +11,14 @@ import ./stage
 // How long a nod or a glare stays on the conductor's face. Another can be made at any time.
 const gesture_time = 450ms
 
+const stage_help = "← → look    ↑ nod: count +1    ↓ glare: count -1    space pause    q quit"
+const paused_help = "PAUSED    space carry on    esc walk out    q quit"
+
 // This runs again after every key or timer, so the state only changes inside a handler.
 pub fn show(edit state: App) {
   match edit state.scene {
     :foyer => choose_piece(edit state)
-    :on_stage(current) => {
-      conduct(edit current)
-      if ui.every("beat", current.piece.beat) { state.next_beat() }
-    }
+    :on_stage(_) => ui.with_size((columns, rows) => conduct(edit state, columns, rows))
     :reviewed(piece, notice) => {
       page(
         "↑ ↓ scroll    enter another concert    q quit",
@@ -36,9 +36,26 @@ fn choose_piece(edit state: App) {
   if ui.is_pressed(:enter) { state.begin_concert() }
 }
 
-fn conduct(edit current: Show) {
-  ui.canvas((edit frame) => put_in_middle(edit frame, picture_of(current)))
+fn conduct(edit state: App, columns: Size, rows: Size) {
+  :on_stage(current) = edit state.scene else return
 
+  // Nobody can be conducted from off the screen, so the concert waits.
+  if columns < stage.columns or rows < stage.rows {
+    return ui.text("The orchestra is waiting for a terminal of {stage.columns} by {stage.rows}.")
+  }
+
+  ui.canvas((edit frame) => put_in_middle(edit frame, picture_of(current)))
+  if is_pressed(:char(' '), 'p') { current.is_paused = not current.is_paused }
+  if current.is_paused {
+    if ui.is_pressed(:escape) { state.scene = :foyer }
+    return
+  }
+
+  make_faces(edit current)
+  if ui.every("beat", current.piece.beat) { state.next_beat() }
+}
+
+fn make_faces(edit current: Show) {
   if is_pressed(:left, 'a') { current.concert.sweep(:left) }
   if is_pressed(:right, 'd') { current.concert.sweep(:right) }
   if is_pressed(:up, 'n') { current.express(:nod) }
@@ -53,6 +70,13 @@ fn conduct(edit current: Show) {
 fn picture_of(current: Show) -> Frame {
   var picture = stage.draw(current.concert, current.gesture)
   podium.draw(edit picture, current.piece.title, current.concert, current.gesture?.expression)
+  (help, style) = if current.is_paused {
+    (paused_help, palette.gold)
+  } else {
+    (stage_help, palette.muted)
+  }
+
+  stage.put_centered(edit picture, stage.center, stage.rows - 1, help, style)
   picture
 }
 

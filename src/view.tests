@@ -1,12 +1,14 @@
 // A Session runs the view with no terminal.
 import ./concert { Concert }
 import ./musician { Part }
+import ./program
 import ./seating
 
 const up = "\x1b[A"
 const down = "\x1b[B"
 const right = "\x1b[C"
 const left = "\x1b[D"
+const escape = "\x1b"
 
 data Game { state: App, session: ui.Session }
 
@@ -129,4 +131,66 @@ test "after the review, the next concert is a new one" {
   expect game.screen().contains("S E M I Q U A V E R")
   game.press("\r\r")
   expect game.concert().beat == 0 and game.concert() != first
+}
+
+test "nothing moves during a pause, and the conductor can't use it to catch up" {
+  var game = duet()
+  before = game.concert()
+  game.press(each(" ", "p"))
+  game.press("dgn")
+  game.wait(5s)
+  expect game.screen().contains("PAUSED") and game.concert() == before
+  game.press(" ")
+  game.wait(750ms)
+  expect game.concert().beat == 1
+}
+
+test "Esc walks out, but only from a pause" {
+  var game = duet()
+  game.press(escape)
+  expect game.state.scene is :on_stage(_)
+  game.press(" ")
+  game.press(escape)
+  expect game.screen().contains("The baton is lost")
+}
+
+test "the concert waits while the terminal is too small" {
+  var game = duet()
+  game.session.resize(each((79, 24), (80, 23)))
+  game.press("n")
+  game.wait(5s)
+  expect game.screen().contains("80 by 24") and game.concert() == duet().concert()
+  game.session.resize((120, 40))
+  _ = game.screen()
+  game.wait(750ms)
+  expect game.screen().contains("Oboe") and game.concert().beat == 1
+}
+
+test "q quits from every scene" {
+  var game = Game(App.new(1))
+  game.press(each("", "\r", "\r "))
+  if each(false, true) {
+    for _ in 0..96 { game.state.next_beat() }
+  }
+
+  game.press("q")
+  expect game.session.has_quit()
+}
+
+type Move = key(u8) | beats(u8) | resize(u8, u8)
+
+test "any keys can be pressed at any time, on a screen of any size" (seed: u64, moves: List<Move>) {
+  keys: List<Text> = [up, down, left, right, " ", "\r", escape, "\t"]
+  var game = Game(App.new(seed))
+  game.press("\r")
+  for move in moves.first_items(30) {
+    match move {
+      :key(choice) => game.session.send_keys(keys[choice % keys.size])
+      :beats(count) => for _ in 0..count { game.state.next_beat() }
+      :resize(columns, rows) => game.session.resize((Int(columns), Int(rows)))
+    }
+
+    _ = game.screen()
+    expect game.state.selected < program.Piece.all.size
+  }
 }
