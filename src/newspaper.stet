@@ -27,8 +27,6 @@ pub fn show(title: Str, notice: Review) {
 fn section(heading: Str, findings: [Finding], separator: Str, style: Style) {
   ui.column(() => {
     ui.label("{heading}: {findings.size}", style: style)
-    if not findings.is_empty() {
-      ui.text(findings.map(finding => review.describe(finding)).join(separator))
-    }
+    if not findings.is_empty() { ui.text(review.describe_all(findings).join(separator)) }
   })
 }

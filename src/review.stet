@@ -53,40 +53,53 @@ pub table opinion(stars: Stars) -> Str {
   else => "Each musician gave a deeply personal account of what bar it was."
 }
 
-table solo_on(instrument: Instrument) -> Str {
-  :triangle => "one ting, heard by all"
-  :horn     => "a hunt, with no fox"
-  :trumpet  => "a fanfare for nobody"
-  :trombone => "a long slide into regret"
-  :tuba     => "a ferry leaving port"
-  :cymbals  => "row F is awake now"
-  :celesta  => "an ice cream van"
-  :piccolo  => "dogs gathered outside"
-  :flute    => "a bird in the building"
-  :oboe     => "a duck with a grievance"
-  :clarinet => "sudden, unwanted jazz"
-  :bassoon  => "a sofa being moved"
-  :gong     => "several left for dinner"
-  :harp     => "a dream sequence"
-  :violin   => "the concerto, at last"
-  :viola    => "audible, for once"
-  :cello    => "a swan in difficulties"
-  :bass     => "a shark, approaching"
+// What a player's first solo sounded like, and the second.
+table remarks_on(instrument: Instrument) -> [Str; 2] {
+  :triangle => ["one ting, heard by all", "dinner was not served"]
+  :horn     => ["a hunt, with no fox", "still no fox"]
+  :trumpet  => ["a fanfare for nobody", "nobody arrived again"]
+  :trombone => ["a long slide into regret", "the slide back"]
+  :tuba     => ["a ferry leaving port", "the ferry's return"]
+  :cymbals  => ["row F is awake now", "so is the next street"]
+  :celesta  => ["an ice cream van", "a queue formed"]
+  :piccolo  => ["dogs gathered outside", "the dogs got in"]
+  :flute    => ["a bird in the building", "it is nesting"]
+  :oboe     => ["a duck with a grievance", "the duck appealed"]
+  :clarinet => ["sudden, unwanted jazz", "the jazz is spreading"]
+  :bassoon  => ["a sofa being moved", "the sofa, moved back"]
+  :gong     => ["several left for dinner", "and for dessert"]
+  :harp     => ["a dream sequence", "we did not wake"]
+  :violin   => ["the concerto, at last", "its cadenza"]
+  :viola    => ["audible, for once", "getting a taste for it"]
+  :cello    => ["a swan in difficulties", "no hope for the swan"]
+  :bass     => ["a shark, approaching", "the shark, closer"]
 }
 
-// Returns the entrance's line in the review.
-pub fn describe(finding: Finding) -> Text {
+const remark_on_more = "by now a tradition"
+
+// Returns a line for each finding, in the same order.
+pub fn describe_all(findings: [Finding]) -> List<Text> {
+  claim result.size == findings.size
+
+  List.filled_by(findings.size, i => {
+    instrument = findings[i].instrument
+    earlier = findings[..i].count(other => other.instrument == instrument)
+    describe(findings[i], remarks_on(instrument).get(earlier) else remark_on_more)
+  })
+}
+
+// `remark` is used only for a solo.
+fn describe(finding: Finding, remark: Str) -> Text {
   name = finding.instrument.title
   match finding.verdict() {
     :saved | :unaided => "{name} at bar {finding.cue}"
-    :early(bars) => describe_solo(finding, bars, "early", "nodded")
-    :late(bars) => describe_solo(finding, bars, "late", "glared")
+    :early(bars) => "{name}, {timing(finding, bars, "early", "nodded")}: {remark}."
+    :late(bars) => "{name}, {timing(finding, bars, "late", "glared")}: {remark}."
     :missed => "{name}, due at bar {finding.cue}, is believed to be still counting."
   }
 }
 
-fn describe_solo(finding: Finding, bars: Int, side: Str, cause: Str) -> Text {
-  timing = "{bars.with_noun("bar", "bars")} {side} for bar {finding.cue}"
+fn timing(finding: Finding, bars: Int, side: Str, cause: Str) -> Text {
   blame: Text = if finding.was_misled() { " (you {cause})" } else { "" }
-  "{finding.instrument.title}, {timing}{blame}: {solo_on(finding.instrument)}."
+  "{bars.with_noun("bar", "bars")} {side} for bar {finding.cue}{blame}"
 }

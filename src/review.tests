@@ -18,8 +18,10 @@ test "a missed entrance costs stars, as a solo does" {
 }
 
 test "a solo's line says how far out it was, and whether the conductor asked for it" {
-  expect describe(tuba_at(11, 0)) == "Tuba, 1 bar early for bar 12: a ferry leaving port."
-  expect describe(tuba_at(10, 2)).starts_with("Tuba, 2 bars early for bar 12 (you nodded):")
-  expect describe(tuba_at(13, -1)).starts_with("Tuba, 1 bar late for bar 12 (you glared):")
-  expect describe(tuba_at(13, 1)).starts_with("Tuba, 1 bar late for bar 12:")
+  expect describe_all([tuba_at(11, 0), tuba_at(10, 2), tuba_at(13, -1), tuba_at(13, 1)]) == [
+    "Tuba, 1 bar early for bar 12: a ferry leaving port.",
+    "Tuba, 2 bars early for bar 12 (you nodded): the ferry's return.",
+    "Tuba, 1 bar late for bar 12 (you glared): by now a tradition.",
+    "Tuba, 1 bar late for bar 12: by now a tradition.",
+  ]
 }
