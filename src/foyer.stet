@@ -19,7 +19,7 @@ pub fn show(selected: Size) -> Size {
 
   legend("(12)+1", palette.ahead, "skipped a number. Glare (↓ or g) to hold the count back.")
   legend("(10)-1", palette.behind, "repeated a number. Nod (↑ or n) to advance it.")
-  legend("[in 16]", palette.plain, "comes in on counting to 16, whatever bar it really is.")
+  legend("[at 16]", palette.plain, "comes in on counting to 16, whatever bar it really is.")
   legend(">(o_o)<", palette.gold, "is in your gaze (← → or a d). ALL of these think you mean them.")
   legend("_,,,_", palette.plain, "has ducked, and sees nothing. (._.) is about to.")
   ui.spacer()

@@ -6,7 +6,7 @@ pub const dark = Color.numbered(233)
 
 pub const plain = Style { color: :numbered(252), background: dark }
 pub const bright = Style { color: :numbered(231), background: dark, bold: true }
-pub const muted = Style { color: :numbered(244), background: dark }
+pub const muted = Style { color: :numbered(247), background: dark }
 pub const gold = Style { color: :numbered(221), background: dark, bold: true }
 pub const good = Style { color: :numbered(114), background: dark, bold: true }
 pub const bad = Style { color: :numbered(203), background: dark, bold: true }
@@ -16,7 +16,7 @@ pub const ahead = Style { color: :numbered(16), background: :numbered(209), bold
 pub const behind = Style { color: :numbered(16), background: :numbered(117), bold: true }
 
 // What the gaze falls on.
-pub const gaze = Color.numbered(238)
+pub const gaze = Color.numbered(237)
 pub const nod = Color.numbered(22)
 pub const glare = Color.numbered(52)
 

@@ -159,6 +159,6 @@ fn head(player: Musician, performance: Concert, gesture: Gesture?) -> (Text, Sty
 fn stand(player: Musician) -> (Text, Style) {
   cue = player.next_cue() else return ("[ end ]", palette.muted)
   number = "{cue}".pad_start(2)
-  if cue - player.count <= warning_bars { return ("[IN {number}]", palette.gold) }
-  ("[in {number}]", palette.muted)
+  if cue - player.count <= warning_bars { return ("[AT {number}]", palette.gold) }
+  ("[at {number}]", palette.muted)
 }

@@ -37,7 +37,7 @@ test "a player gives a beat's warning before ducking, and before coming back" {
 }
 
 test "a stand shows the cue, in capitals once it's near" {
-  expect flute_on([8, 12, 24], 1) == ["[in  7]", "[IN  7]", "[ end ]"]
+  expect flute_on([8, 12, 24], 1) == ["[at  7]", "[AT  7]", "[ end ]"]
 }
 
 test "a solo doesn't look like the music that was written" {
