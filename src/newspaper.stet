@@ -5,7 +5,9 @@ import ./judging { Finding, Stars }
 import ./palette
 import ./review { Review }
 
-pub fn star_marks(stars: Stars) -> Text { "★".repeat(stars) + "☆".repeat(5 - stars) }
+const column_width = 25
+
+fn star_marks(stars: Stars) -> Text { "★".repeat(stars) + "☆".repeat(5 - stars) }
 
 pub fn show(title: Str, notice: Review) {
   stars = notice.stars()
@@ -17,16 +19,18 @@ pub fn show(title: Str, notice: Review) {
   ui.separator()
 
   ui.scroll("review", () => ui.column(gap: 1, () => {
-    section("Entrances saved", notice.saved, ", ", palette.good)
-    section("Solos nobody ordered", notice.solos, "\n", palette.bad)
-    if not notice.missed.is_empty() { section("Never came in", notice.missed, "\n", palette.bad) }
+    section("Entrances saved", notice.saved, 3, palette.good)
+    section("Solos nobody ordered", notice.solos, 1, palette.bad)
+    if not notice.missed.is_empty() { section("Never came in", notice.missed, 1, palette.bad) }
     ui.label("Entrances that needed no help: {notice.unaided.size}", style: palette.muted)
   }))
 }
 
-fn section(heading: Str, findings: [Finding], separator: Str, style: Style) {
+fn section(heading: Str, findings: [Finding], per_row: Int, style: Style) {
   ui.column(() => {
     ui.label("{heading}: {findings.size}", style: style)
-    if not findings.is_empty() { ui.text(review.describe_all(findings).join(separator)) }
+    for row in review.describe_all(findings).chunks(per_row) {
+      ui.text(row.map(line => line.pad_end(column_width)).join("").trim_end())
+    }
   })
 }
