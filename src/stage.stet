@@ -121,6 +121,8 @@ fn above_head(player: Musician, performance: Concert) -> (Text, Style) {
     return ("({player.count - slip.step},{player.count})", style)
   }
 
+  // A glare that's held down makes a count so long that the hint would cover a neighbor's bubble.
+  if player.count < -9 { return ("({player.count})", style) }
   hint: Text = if drift > 0 { "+{drift}" } else if drift < 0 { "{drift}" } else { "" }
   ("({player.count}){hint}", style)
 }

@@ -85,3 +85,13 @@ test "in a full orchestra, nobody's name is covered" {
   text = draw(Piece.symphony.perform(edit rng), none).text()
   expect Instrument.all.all(instrument => text.contains(instrument.title))
 }
+
+test "a count that's glared far below zero doesn't cover the next bubble" {
+  var performance = Concert.new(12, [
+    Part { instrument: :violin, cues: [7] },
+    Part { instrument: :viola, cues: [7] },
+  ])
+  for _ in 0..300 { performance.express(:glare) }
+  frame = draw(performance, none)
+  expect text_at(frame, :viola, -1) == "(-299)" and text_at(frame, :violin, -1) == "(1)"
+}
