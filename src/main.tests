@@ -36,3 +36,19 @@ test "it says so if there's no terminal" {
   Terminal.attached = false
   expect main() == 1 and Log.lines.any(line => line.contains("can't use the terminal"))
 }
+
+test "a whole concert is played from the foyer to the review, and the seed decides it" {
+  run_as_written()
+  Env.arguments = ["--seed", "3"]
+  Stdin.after(1s, "\r")
+  Stdin.after(80s, "q")
+  expect main() == 0
+  expect Stdout.out.contains("ALL THE RIGHT NOTES, AT ASSORTED TIMES")
+  expect Stdout.out.contains("Oboe, 1 bar early for bar 14")
+}
+
+test "a seed that isn't a number is refused" {
+  run_as_written()
+  Env.arguments = ["--seed", "many"]
+  expect main() == 2
+}
