@@ -12,3 +12,14 @@
 5. The review accounts for every written entrance, once.
 6. The stage doesn't lie: those shown looking up in my gaze are the ones whom I'd reach.
 7. Every concert can be rescued. Each slip leaves me a clear look at that player alone, before it's too late.
+
+## Other rules
+- A bar has four beats. An entrance is followed by three bars of playing, and every piece ends on a chord for everybody.
+- Players who are playing, or have no entrance left, aren't looking up and don't slip.
+- A wrong count stays wrong after an entrance, until it's mended. A count can be glared below one.
+- A slip happens at a barline, at most once in each rest. After its bar, there are two beats in a row in which that player can be caught alone.
+- Each key press is one expression, with no wait between them.
+- An early or late entrance is a solo. One that hasn't been made when the last bar ends is listed as never having come in.
+- Five stars means no solos and no missed entrances. Otherwise, one to four follow the share of saves among saves and faults.
+- Nothing can be conducted during a pause, and the concert waits while the terminal is too small. The beat starts afresh afterward.
+- Nothing is saved between runs.

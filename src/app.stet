@@ -1,4 +1,4 @@
-// The state of the interface. This module knows nothing about the screen or the clock.
+// The state of the interface. There are no ports here, so the view says when a beat has passed.
 import random { Rng }
 import ./concert { Concert }
 import ./judging
