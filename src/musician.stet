@@ -24,7 +24,7 @@ pub type Cues = List<Int>
 pub data Part {
   instrument: Instrument,
   cues: Cues,
-  // The key is the true bar at whose start the player miscounts.
+  // The key is the true bar at whose start the player miscounts, if they can slip then.
   slips: Map<Int, Slip> = Map(),
   // How far the player is through their row's rhythm of ducking, on the first beat.
   duck_offset: Size = 0,
@@ -48,6 +48,9 @@ pub type Musician {
   pub readonly bars_to_play: Size = 0,
   // The slip that made the present count, if one did.
   pub readonly fresh_slip: Slip? = none,
+  // Whether the player has slipped since their last entrance. Slips are written by the true bar, so
+  // the silence of someone who is far out can take in two of them.
+  pub readonly has_slipped: Bool = false,
 }
   claim @entrances.size <= @part.cues.size
   // **Nobody sits past their cue.**
@@ -89,7 +92,8 @@ spec fn tallies_nudges(before: Musician, after: Musician, added: Int) -> Bool {
   }
 }
 
-// Crosses the barline into this true bar. Only a player who is counting can slip.
+// Crosses the barline into this true bar. Only a player who is counting can slip, and only once in
+// each silence.
 pub fn Musician.begin_bar(edit self, bar: Int) {
   claim enters_by_count(old self, self, bar)
   claim identical(@part, old @part)
@@ -97,7 +101,8 @@ pub fn Musician.begin_bar(edit self, bar: Int) {
   claim tallies_nudges(old self, self, 0)
 
   if @bars_to_play > 0 { @bars_to_play -= 1 }
-  @fresh_slip = if @is_counting() { @part.slips.get(bar) } else { none }
+  @fresh_slip = if @is_counting() and not @has_slipped { @part.slips.get(bar) } else { none }
+  if @fresh_slip is not none { @has_slipped = true }
   @move_count(@fresh_slip?.step else 1, bar)
 }
 
@@ -120,6 +125,7 @@ fn Musician.move_count(edit self, step: Int, bar: Int) {
   if @part.cues.get(@entrances.size) is some(cue) and @count >= cue {
     @entrances.push(Entrance { bar, nudges: @nudges })
     @nudges = 0
+    @has_slipped = false
     @bars_to_play = phrase_bars
   }
 }

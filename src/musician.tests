@@ -37,6 +37,27 @@ test "nobody slips while playing" {
   expect player.entrance_bars() == [2, 9]
 }
 
+test "a player who is held back into the next rest's slip doesn't slip twice in one silence" {
+  var player = oboist([6, 16], [(2, :repeat), (10, each(Slip.all))])
+  player.begin_bar(2)
+  for _ in 0..6 { player.heed(:glare, 2) }
+  player.sit_through(3, 10)
+  expect player.entrances.is_empty() and player.count == 3 and player.fresh_slip is none
+}
+
+test "nor does one who is hurried out of a rest before its slip" {
+  var player = oboist([8, 24], [(5, :repeat), (12, each(Slip.all))])
+  for _ in 0..7 { player.heed(:nod, 1) }
+  player.sit_through(2, 12)
+  expect player.entrance_bars() == [1] and player.count == 18
+}
+
+test "a player who has come in can slip again in the next rest" {
+  var player = oboist([6, 16], [(2, :repeat), (12, :repeat)])
+  player.sit_through(2, 20)
+  expect player.entrance_bars() == [7, 18]
+}
+
 test "a nod that completes the count brings the player in at once" {
   var player = oboist([4], [(2, :repeat)])
   player.sit_through(2, 4)
