@@ -33,14 +33,14 @@ pub fn Concert.has_beats_left(self) -> Bool { bar_of(@beat + 1) <= @last_bar }
 pub fn Concert.next_beat(edit self) {
   require @has_beats_left()
 
-  claim @beat == old @beat + 1 and @aim == old @aim
+  claim @beat == old @beat + 1 and @aim == old @aim and @last_bar == old @last_bar
   claim @musicians.size == old @musicians.size
 
   // Counts only move by themselves at a barline.
   claim if @bar() == old @bar() { identical(@musicians, old @musicians) }
   claim if @bar() != old @bar() {
     every i in 0..@musicians.size {
-      musician.enters_by_count((old @musicians)[i], @musicians[i], @bar())
+      musician.crosses_barline((old @musicians)[i], @musicians[i], @bar())
     }
   }
 
@@ -77,10 +77,7 @@ pub fn Concert.express(edit self, expression: Expression) {
 
   // **Everyone in the gaze who is looking up, by exactly one bar.**
   claim every i, before in old @musicians {
-    if is_reached(before, @aim, @beat) {
-      @musicians[i].count == before.count + (if expression is :nod { 1 } else { -1 })
-        and musician.enters_by_count(before, @musicians[i], @bar())
-    }
+    if is_reached(before, @aim, @beat) { musician.heeds(before, @musicians[i], expression, @bar()) }
   }
 
   // **Nobody else.**

@@ -72,33 +72,68 @@ pub fn Musician.is_looking_up(self, beat: Int) -> Bool {
 
 // **Entering by one's own count.** The player came in if their count reached the cue, and not
 // otherwise. The entrance has the true bar, and earlier ones are as they were.
-pub spec fn enters_by_count(before: Musician, after: Musician, bar: Int) -> Bool {
+spec fn enters_by_count(before: Musician, after: Musician, bar: Int) -> Bool {
   if before.part.cues.get(before.entrances.size) is some(cue) and after.count >= cue {
     after.entrances.size == before.entrances.size + 1
       and after.entrances[..before.entrances.size] == before.entrances
       and after.entrances[before.entrances.size].bar == bar
-      and after.bars_to_play > 0
   } else {
-    after.entrances == before.entrances and after.bars_to_play <= before.bars_to_play
+    after.entrances == before.entrances
   }
+}
+
+spec fn came_in(before: Musician, after: Musician) -> Bool {
+  after.entrances.size > before.entrances.size
 }
 
 // The conductor's nudges add up until the next entrance, which takes them all.
 spec fn tallies_nudges(before: Musician, after: Musician, added: Int) -> Bool {
-  if after.entrances.size > before.entrances.size {
+  if came_in(before, after) {
     after.entrances[before.entrances.size].nudges == before.nudges + added and after.nudges == 0
   } else {
     after.nudges == before.nudges + added
   }
 }
 
-// Crosses the barline into this true bar. Only a player who is counting can slip, and only once in
-// each silence.
+// **What a barline does to a player.** The count moves by one, or by two for a skip and not at all
+// for a repeat. A slip needs a player who is silent in the new bar, has an entrance to come, and
+// hasn't miscounted since the last one.
+pub spec fn crosses_barline(before: Musician, after: Musician, bar: Int) -> Bool {
+  can_slip = before.bars_to_play <= 1
+    and before.entrances.size < before.part.cues.size
+    and not before.has_slipped
+  slip = if can_slip { before.part.slips.get(bar) } else { none }
+  step = match slip {
+    some(:skip) => 2
+    some(:repeat) => 0
+    none => 1
+  }
+
+  after.count == before.count + step
+    and after.fresh_slip == slip
+    and after.has_slipped == (not came_in(before, after) and (before.has_slipped or step != 1))
+    and enters_by_count(before, after, bar)
+    and after.bars_to_play
+      == (if came_in(before, after) { 3 } else { max(before.bars_to_play - 1, 0) })
+    and tallies_nudges(before, after, 0)
+    and identical(after.part, before.part)
+}
+
+// **What an expression does to a player who sees it.** The count moves by exactly one bar.
+pub spec fn heeds(before: Musician, after: Musician, expression: Expression, bar: Int) -> Bool {
+  step = if expression is :nod { 1 } else { -1 }
+  after.count == before.count + step
+    and after.fresh_slip is none
+    and after.has_slipped == (not came_in(before, after) and before.has_slipped)
+    and enters_by_count(before, after, bar)
+    and after.bars_to_play == (if came_in(before, after) { 3 } else { before.bars_to_play })
+    and tallies_nudges(before, after, step)
+    and identical(after.part, before.part)
+}
+
+// Crosses the barline into this true bar.
 pub fn Musician.begin_bar(edit self, bar: Int) {
-  claim enters_by_count(old self, self, bar)
-  claim identical(@part, old @part)
-  claim if not @part.slips.has(bar) { @count == old @count + 1 }
-  claim tallies_nudges(old self, self, 0)
+  claim crosses_barline(old self, self, bar)
 
   if @bars_to_play > 0 { @bars_to_play -= 1 }
   @fresh_slip = if @is_counting() and not @has_slipped { @part.slips.get(bar) } else { none }
@@ -108,10 +143,7 @@ pub fn Musician.begin_bar(edit self, bar: Int) {
 
 // Takes an expression to heart, during this true bar.
 pub fn Musician.heed(edit self, expression: Expression, bar: Int) {
-  claim enters_by_count(old self, self, bar)
-  claim identical(@part, old @part)
-  claim @count == old @count + if expression is :nod { 1 } else { -1 }
-  claim tallies_nudges(old self, self, @count - old @count)
+  claim heeds(old self, self, expression, bar)
 
   @fresh_slip = none
   @nudges += expression.step
