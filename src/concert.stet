@@ -16,8 +16,25 @@ pub type Concert {
   pub readonly beat: Size = 0,
   pub readonly aim: Aim = 5,
 }
+  // **I'm never left with more than one mistake for each silence.** This holds all through a
+  // concert, whatever the conductor does.
+  claim every player in @musicians { is_within_one_slip_per_rest(player, @beat / 4 + 1) }
+
+// Apart from what the conductor did to it, a count is out by no more than the player's entrances so
+// far, and one more if they've slipped since.
+spec fn is_within_one_slip_per_rest(player: Musician, bar: Int) -> Bool {
+  own_error = player.count - bar - player.nudges - player.entrances.sum(made => made.nudges)
+  allowed = player.entrances.size + (if player.has_slipped { 1 } else { 0 })
+  -allowed <= own_error <= allowed
+}
 
 pub fn Concert.new(last_bar: Int, parts: [Part]) -> Concert {
+  // Everybody starts silent, on the true bar.
+  claim result.beat == 0 and result.last_bar == last_bar and result.musicians.size == parts.size
+  claim every i, player in result.musicians {
+    identical(player.part, parts[i]) and musician.is_untouched(player)
+  }
+
   Concert { last_bar, musicians: parts.map(part => Musician.new(part)) }
 }
 
@@ -28,7 +45,12 @@ pub fn Concert.bar(self) -> Int {
   bar_of(@beat)
 }
 
-pub fn Concert.has_beats_left(self) -> Bool { bar_of(@beat + 1) <= @last_bar }
+pub fn Concert.has_beats_left(self) -> Bool {
+  // The last bar gets all four of its beats.
+  claim result == (@beat + 1 < 4 * @last_bar)
+
+  bar_of(@beat + 1) <= @last_bar
+}
 
 pub fn Concert.next_beat(edit self) {
   require @has_beats_left()
@@ -46,23 +68,26 @@ pub fn Concert.next_beat(edit self) {
 
   @beat += 1
   if @beat % beats_per_bar != 0 { return }
-  bar = @bar()
+  bar = bar_of(@beat)
   for edit player in @musicians { player.begin_bar(bar) }
 }
 
 pub fn Concert.sweep(edit self, direction: Direction) {
   // Looking at somebody does nothing to them.
   claim identical(self, Concert { ..old self, aim: @aim })
+  claim @aim == if direction is :left { max(old @aim - 1, 0) } else { min(old @aim + 1, 11) }
 
   @aim = seating.swept(@aim, direction)
 }
 
 // Whether an expression made now would reach this player.
 pub fn Concert.has_eye_of(self, player: Musician) -> Bool {
+  claim result == is_reached(player, @aim, @beat)
+
   seating.is_in_gaze(player.part.instrument.line, @aim) and player.is_looking_up(@beat)
 }
 
-// The same in the words of the rule, for the claims below.
+// The same in the words of the rule, for the claims.
 spec fn is_reached(player: Musician, aim: Aim, beat: Size) -> Bool {
   aim <= player.part.instrument.line <= aim + 1
     and not player.part.is_ducking(beat)

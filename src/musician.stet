@@ -31,6 +31,13 @@ pub data Part {
 }
 
 pub fn Part.is_ducking(self, beat: Int) -> Bool {
+  // The concert's claims rely on this function, so it's pinned to the three rhythms.
+  claim result == match @instrument.row {
+    :front => (beat + @duck_offset) % 6 >= 3
+    :middle => (beat + @duck_offset) % 7 >= 4
+    :back => (beat + @duck_offset) % 9 >= 5
+  }
+
   row = @instrument.row
   (beat + @duck_offset) % (row.beats_up + row.beats_down) >= row.beats_up
 }
@@ -57,6 +64,16 @@ pub type Musician {
   claim if @entrances.size < @part.cues.size { @count < @part.cues[@entrances.size] }
 
 pub fn Musician.new(take part: Part) -> Musician { Musician { part } }
+
+// How a player is before the first beat has passed.
+pub spec fn is_untouched(player: Musician) -> Bool {
+  player.count == 1
+    and player.entrances.is_empty()
+    and player.nudges == 0
+    and player.bars_to_play == 0
+    and player.fresh_slip is none
+    and not player.has_slipped
+}
 
 pub fn Musician.next_cue(self) -> Int? { @part.cues.get(@entrances.size) }
 
