@@ -21,5 +21,5 @@
 - Each key press is one expression, with no wait between them.
 - An early or late entrance is a solo. One that hasn't been made when the last bar ends is listed as never having come in.
 - Five stars means no solos and no missed entrances. Otherwise, one to four follow the share of saves among saves and faults.
-- Nothing can be conducted during a pause, and the concert waits while the terminal is too small. The beat starts afresh afterward.
+- Nothing can be conducted during a pause, and the concert waits while the terminal is too small. The beat then carries on from where it stopped, so neither wins any time.
 - Nothing is saved between runs.

@@ -2,6 +2,7 @@
 import random { Rng }
 import ./concert { Concert }
 import ./judging
+import ./metronome { Metronome }
 import ./musician { Expression }
 import ./program { Piece }
 import ./review { Review }
@@ -11,9 +12,14 @@ import ./stage { Gesture }
 pub data Show {
   piece: Piece,
   concert: Concert,
+  metronome: Metronome,
   gesture: Gesture? = none,
   gestures_made: Int = 0,
   is_paused: Bool = false,
+}
+
+pub fn Show.new(piece: Piece, take performance: Concert) -> Show {
+  Show { piece, concert: performance, metronome: Metronome.new(piece.beat) }
 }
 
 pub fn Show.express(edit self, expression: Expression) {
@@ -32,7 +38,7 @@ pub fn App.new(seed: u64) -> App { App { rng: random.new(seed) } }
 
 pub fn App.begin_concert(edit self) {
   piece = Piece.all[@selected]
-  @scene = :on_stage(Show { piece, concert: piece.perform(edit @rng) })
+  @scene = :on_stage(Show(piece, piece.perform(edit @rng)))
 }
 
 // The review follows the last beat.

@@ -52,3 +52,20 @@ test "a seed that isn't a number is refused" {
   Env.arguments = ["--seed", "many"]
   expect main() == 2
 }
+
+test "a concert that's paused twice a second still ends on time" {
+  run_as_written()
+  Env.arguments = ["--seed", "3"]
+  Stdin.after(1s, "\r")
+
+  // These pauses add 1.4 s to the Serenade's 72.
+  for i in 0..140 {
+    Stdin.after(1500ms + 500ms * i, " ")
+    Stdin.after(1510ms + 500ms * i, " ")
+  }
+
+  is_over = each(false, true)
+  Stdin.after(if is_over { 74500ms } else { 74300ms }, "q")
+  expect main() == 0
+  expect Stdout.out.contains("S E M I Q U A V E R") == is_over
+}

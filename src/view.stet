@@ -3,6 +3,7 @@ import extra/term_ui as ui
 import extra/tui { Frame, Key }
 import ./app { App, Show }
 import ./foyer
+import ./metronome { Metronome }
 import ./newspaper
 import ./palette
 import ./podium
@@ -14,7 +15,8 @@ const gesture_time = 450ms
 const stage_help = "← → look    ↑ nod: count +1    ↓ glare: count -1    space pause    q quit"
 const paused_help = "PAUSED    space carry on    esc walk out    q quit"
 
-// This runs again after every key or timer, so the state only changes inside a handler.
+// This runs again after every key or timer, so the state only changes inside a handler, or by a
+// call that does nothing the second time.
 pub fn show(edit state: App) {
   match edit state.scene {
     :foyer => choose_piece(edit state)
@@ -40,19 +42,30 @@ fn conduct(edit state: App, columns: Size, rows: Size) {
   :on_stage(current) = edit state.scene else return
 
   // Nobody can be conducted from off the screen, so the concert waits.
-  if columns < stage.columns or rows < stage.rows {
+  fits = columns >= stage.columns and rows >= stage.rows
+  if fits and is_pressed(:char(' '), 'p') { current.is_paused = not current.is_paused }
+  current.metronome.set_running(fits and not current.is_paused, ui.elapsed())
+  if not fits {
     return ui.text("The orchestra is waiting for a terminal of {stage.columns} by {stage.rows}.")
   }
 
   ui.canvas((edit frame) => put_in_middle(edit frame, picture_of(current)))
-  if is_pressed(:char(' '), 'p') { current.is_paused = not current.is_paused }
   if current.is_paused {
     if ui.is_pressed(:escape) { state.scene = :foyer }
     return
   }
 
   make_faces(edit current)
-  if ui.every("beat", current.piece.beat) { state.next_beat() }
+  if has_ticked(edit current.metronome) { state.next_beat() }
+}
+
+// `ui.every` would start the beat afresh after each pause, so that pausing often stopped the piece.
+// This timer is named after the time that it's set, so that each setting is a new one.
+fn has_ticked(edit metronome: Metronome) -> Bool {
+  since = metronome.since else return false
+  is_due = ui.after("beat {since.micros()}", metronome.left)
+  if is_due { metronome.tick(ui.elapsed()) }
+  is_due
 }
 
 fn make_faces(edit current: Show) {

@@ -27,11 +27,20 @@ fn Game.press(edit self, keys: Str) {
   _ = @screen()
 }
 
+// As in the real event loop, the view only runs when one of its timers is due, and then at the end.
 fn Game.wait(edit self, time: Duration) {
-  for _ in 0..time.ms() / 50 {
-    @session.advance(50ms)
+  var remaining = time
+  while remaining > 0s {
+    step = min(@session.next_timeout() else remaining, remaining)
+    @session.advance(step)
+    remaining -= step
     _ = @screen()
   }
+}
+
+fn Game.resize(edit self, columns: Int, rows: Int) {
+  @session.resize((columns, rows))
+  _ = @screen()
 }
 
 fn Game.concert(self) -> Concert {
@@ -49,7 +58,7 @@ fn duet() -> Game {
 }
 
 fn game_of(take performance: Concert) -> Game {
-  Game(App { ..App.new(1), scene: :on_stage(Show { piece: :serenade, concert: performance }) })
+  Game(App { ..App.new(1), scene: :on_stage(Show(:serenade, performance)) })
 }
 
 test "the arrows and the letters both sweep, nod and glare" {
@@ -143,6 +152,65 @@ test "nothing moves during a pause, and the conductor can't use it to catch up" 
   game.press(" ")
   game.wait(750ms)
   expect game.concert().beat == 1
+}
+
+test "pausing again and again doesn't hold the beat back" {
+  var game = duet()
+  for _ in 0..12 {
+    game.wait(500ms)
+    game.press(" ")
+    game.press(" ")
+  }
+
+  expect game.concert().beat == 8
+}
+
+test "nor does shrinking the terminal again and again" {
+  var game = duet()
+  for _ in 0..12 {
+    game.wait(500ms)
+    game.resize(79, 24)
+    game.resize(80, 24)
+  }
+
+  expect game.concert().beat == 8
+}
+
+type Stall = pause | pause_twice | resize | glare
+
+// Generated numbers are mostly small, so the waits are named: parts of a beat, a beat, and more.
+table Delay | time: Duration {
+  third     | 250ms
+  odd       | 437ms
+  nearly    | 749ms
+  beat      | 750ms
+  long      | 1600ms
+  instant   | 0ms
+}
+
+test "the beat follows just the time in which I could conduct" (steps: List<(Delay, Stall)>) {
+  var game = game_of(Concert.new(99, [])), is_paused = false, fits = true, conducted = 0ms
+  for (delay, stall) in steps.first_items(40) {
+    game.wait(delay.time)
+    if fits and not is_paused { conducted += delay.time }
+    match stall {
+      :pause => {
+        game.press(" ")
+        if fits { is_paused = not is_paused }
+      }
+      :pause_twice => {
+        game.press("p")
+        game.press("p")
+      }
+      :resize => {
+        fits = not fits
+        game.resize(if fits { 80 } else { 79 }, 24)
+      }
+      :glare => game.press("g")
+    }
+
+    expect game.concert().beat == conducted / 750ms
+  }
 }
 
 test "Esc walks out, but only from a pause" {

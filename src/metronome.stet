@@ -1,0 +1,56 @@
+// Says when the next beat is due. It can be stopped partway through a beat, and then carries on
+// from there. There's no clock here, so the caller passes `now`, which is how long the program has
+// run.
+
+pub type Metronome {
+  pub readonly period: Duration,
+  // What was left of the beat when the metronome last started, stopped or ticked.
+  pub readonly left: Duration,
+  // When it last started or ticked. This is none while it's stopped.
+  pub readonly since: Duration? = none,
+} where period > 0s
+  claim 0s <= @left <= @period
+
+// It's stopped, with a whole beat to go.
+pub fn Metronome.new(period: Duration) -> Metronome {
+  require period > 0s
+
+  claim result.period == period and result.left == period and result.since is none
+
+  Metronome { period, left: period }
+}
+
+pub fn Metronome.time_left(self, now: Duration) -> Duration {
+  since = @since else return @left
+  (@left - (now - since)).clamp(0s, @left)
+}
+
+// Starts or stops it. If it's that way already, nothing changes.
+pub fn Metronome.set_running(edit self, is_running: Bool, now: Duration) {
+  claim (@since is not none) == is_running and @period == old @period
+  claim if (old @since is not none) == is_running { self == old self }
+
+  // **Stopping and starting win no time, and lose none.**
+  claim @time_left(now) == (old self).time_left(now)
+
+  if (@since is not none) == is_running { return }
+  @left = @time_left(now)
+  @since = if is_running { now } else { none }
+}
+
+// Begins the next beat. A tick that comes late shortens that beat, so that the tempo doesn't drag.
+// Whole beats that went by, as when the program was suspended, are skipped.
+pub fn Metronome.tick(edit self, now: Duration) {
+  claim @since == some(now) and @period == old @period and @left > 0s
+
+  // **The next beat is due one period after this one was.**
+  claim if old @since is some(start) and 0s <= start <= now {
+    late = now - start - old @left
+    if 0s <= late < @period { @left == @period - late }
+  }
+
+  since = @since else panic("a stopped metronome doesn't tick")
+  lateness = max(now - since - @left, 0s)
+  @left = @period - (lateness - lateness.round_down(@period))
+  @since = now
+}
