@@ -82,6 +82,25 @@ test "the beat keeps time, whatever keys are pressed" {
   expect game.concert().beat == 4 and game.screen().contains("(1,3)")
 }
 
+test "each piece is played at its own tempo, and for its own length" {
+  (place, beat, bars) = each((0, 750ms, 24), (1, 650ms, 34), (2, 520ms, 44))
+  var game = Game(App.new(1))
+  game.press(down.repeat(place) + "\r")
+  for beats in 0..4 * bars {
+    game.wait(beat - 1ms)
+    expect game.concert().beat == beats
+    game.wait(1ms)
+  }
+
+  expect game.state.scene is :reviewed(piece, _) and piece == program.Piece.all[place]
+}
+
+test "keys that arrive together are one expression each" {
+  var game = duet()
+  game.press("gggng")
+  expect game.counts() == [-2, -2]
+}
+
 test "those who saw an expression react for a moment" {
   var game = duet()
   game.press("g")
