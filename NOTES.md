@@ -16,7 +16,7 @@
 ## Other rules
 - A bar has four beats. An entrance is followed by three bars of playing, and every piece ends on a chord for everybody.
 - Players who are playing, or have no entrance left, aren't looking up and don't slip.
-- A wrong count stays wrong after an entrance, until it's mended. A count can be glared below one.
+- A wrong count stays wrong after an entrance, until it's mended. A count can be glared below one. From -10 down, its bubble shows the count alone.
 - A slip happens at a barline, at most once in each rest. After its bar, there are two beats in a row in which that player can be caught alone.
 - Each key press is one expression, with no wait between them.
 - An early or late entrance is a solo. One that hasn't been made when the last bar ends is listed as never having come in.

@@ -116,13 +116,14 @@ fn above_head(player: Musician, performance: Concert) -> (Text, Style) {
   drift = player.count - performance.bar()
   style = if drift > 0 { palette.ahead } else if drift < 0 { palette.behind } else { palette.plain }
 
+  // A glare that's held down makes a count so long that any more would cover a neighbor's bubble.
+  if player.count < -9 { return ("({player.count})", style) }
+
   // A slip is heard for half a bar, as the number before it and the one after.
   if player.fresh_slip is some(slip) and performance.beat % concert.beats_per_bar < 2 {
     return ("({player.count - slip.step},{player.count})", style)
   }
 
-  // A glare that's held down makes a count so long that the hint would cover a neighbor's bubble.
-  if player.count < -9 { return ("({player.count})", style) }
   hint: Text = if drift > 0 { "+{drift}" } else if drift < 0 { "{drift}" } else { "" }
   ("({player.count}){hint}", style)
 }

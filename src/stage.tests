@@ -1,17 +1,24 @@
 import random
+import ./app { Show }
+import ./erratic
 import ./musician { Part, Slip }
 import ./program { Piece }
 
-// Returns the seven cells around the middle of a player, this many rows below the face.
-fn text_at(frame: Frame, instrument: Instrument, rows_down: Int) -> Text {
+// Returns the eight cells around the middle of a player, this many rows below the face. That's all
+// the room there is between neighbors in the front row.
+fn text_in(lines: [Str], instrument: Instrument, rows_down: Int) -> Text {
   (column, row) = face_cell(instrument)
-  cells = frame.text().lines()[row + rows_down].pad_end(columns).char_list()
+  cells = lines[row + rows_down].pad_end(columns).char_list()
   var text = ""
-  for cell in cells[column - 3..column + 4] {
+  for cell in cells[column - 4..column + 4] {
     text.push_char(if cell == '·' { ' ' } else { cell })
   }
 
   copy text.trim()
+}
+
+fn text_at(frame: Frame, instrument: Instrument, rows_down: Int) -> Text {
+  text_in(frame.text().lines(), instrument, rows_down)
 }
 
 // Returns what's drawn for a lone flutist, whose cue is bar 7, on each of these beats.
@@ -68,6 +75,110 @@ test "the players marked in the gaze are the ones whom a glare reaches" (
   }
 }
 
+// What should be above a player who is counting.
+fn bubble_for(player: Musician, beat: Size) -> Text {
+  count = player.count
+  bar = beat / 4 + 1
+  if count <= -10 { return "({count})" }
+  if beat % 4 < 2 and player.fresh_slip is some(:skip) { return "({count - 2},{count})" }
+  if beat % 4 < 2 and player.fresh_slip is some(:repeat) { return "({count},{count})" }
+  if count > bar { return "({count})+{count - bar}" }
+  if count < bar { return "({count})-{bar - count}" }
+  "({count})"
+}
+
+fn face_for(player: Musician, beat: Size, seen: Expression?) -> Str {
+  ducks_next = player.part.is_ducking(beat + 1)
+  if player.part.is_ducking(beat) {
+    return if ducks_next { "_,,,_" } else { `_\|/_` }
+  }
+
+  match seen {
+    some(:nod) => "(^_^)"
+    some(:glare) => "(O_O)"
+    none => if ducks_next { "(._.)" } else { "(o_o)" }
+  }
+}
+
+// Makes the expression in a copy of the concert, and returns those whose counts moved.
+fn moved_by(expression: Expression, performance: Concert) -> List<Instrument> {
+  var after = copy performance, moved = List<Instrument>()
+  after.express(expression)
+  for i, player in performance.musicians {
+    if after.musicians[i].count != player.count { moved.push(player.part.instrument) }
+  }
+
+  moved
+}
+
+// `witnesses` are those whose counts were moved by the expression on the conductor's face.
+fn expect_true_stage(current: Show, witnesses: [Instrument]) {
+  performance = current.concert
+  text = draw(performance, current.gesture).text()
+  lines = text.lines()
+  in_reach = moved_by(:glare, performance)
+  for player in performance.musicians {
+    instrument = player.part.instrument
+    above = text_in(lines, instrument, -1)
+    face = text_in(lines, instrument, 0)
+    made = player.entrances.size
+    if player.bars_to_play > 0 {
+      is_solo = player.entrances[made - 1].bar != player.part.cues[made - 1]
+      expect face == "(-o-)" and above.contains("♪") and above.contains("!") == is_solo
+    } else if made == player.part.cues.size {
+      expect face == "(-_-)" and above == ""
+    } else {
+      seen = if witnesses.has(instrument) { current.gesture?.expression } else { none }
+      bare = face_for(player, performance.beat, seen)
+      expect face == if in_reach.has(instrument) { ">{bare}<" } else { "{bare}" }
+      expect above == bubble_for(player, performance.beat)
+    }
+
+    expect text_in(lines, instrument, 1) == match player.part.cues.get(made) {
+      some(cue) if cue - player.count <= 3 => "[AT {"{cue}".pad_start(2)}]"
+      some(cue) => "[at {"{cue}".pad_start(2)}]"
+      none => "[ end ]"
+    }
+  }
+}
+
+test "every face, bubble and stand is true, all through an erratic concert" (
+  piece: Piece,
+  seed: u64,
+) {
+  set_time_limit(120s)
+  var rng = random.new(seed)
+  var current = Show(piece, piece.perform(edit rng)), witnesses = List<Instrument>()
+  for move in erratic.moves(seed, piece.bars) {
+    match move {
+      :beat => {
+        current.concert.next_beat()
+        if current.concert.beat % 3 == 0 { current.gesture = none }
+      }
+      :sweep(direction) => current.concert.sweep(direction)
+      :express(expression) => {
+        witnesses = moved_by(expression, current.concert)
+        current.express(expression)
+      }
+    }
+
+    expect_true_stage(current, witnesses)
+  }
+}
+
+test "a bubble's hint says how many bars out the count is" {
+  var performance = Concert.new(30, [Part { instrument: :viola, cues: [20] }])
+  (expression, times, bubble): (Expression, Int, Str) = each(
+    (:nod, 2, "(3)+2"),
+    (:nod, 11, "(12)+11"),
+    (:glare, 2, "(-1)-2"),
+    (:glare, 10, "(-9)-10"),
+    (:glare, 11, "(-10)"),
+  )
+  for _ in 0..times { performance.express(expression) }
+  expect text_at(draw(performance, none), :viola, -1) == bubble
+}
+
 test "the beam that's drawn crosses just the faces that are in the gaze" {
   aim = Aim(each(0..=11))
   var frame = Frame.new((columns, rows))
@@ -94,4 +205,12 @@ test "a count that's glared far below zero doesn't cover the next bubble" {
   for _ in 0..300 { performance.express(:glare) }
   frame = draw(performance, none)
   expect text_at(frame, :viola, -1) == "(-299)" and text_at(frame, :violin, -1) == "(1)"
+}
+
+test "nor does a slip in such a count" {
+  var performance =
+    Concert.new(12, [Part { instrument: :viola, cues: [7], slips: Map.of_pairs([(2, Slip.skip)]) }])
+  for _ in 0..300 { performance.express(:glare) }
+  for _ in 0..4 { performance.next_beat() }
+  expect text_at(draw(performance, none), :viola, -1) == "(-297)"
 }

@@ -104,13 +104,26 @@ test "keys that arrive together are one expression each" {
 test "those who saw an expression react for a moment" {
   var game = duet()
   game.press("g")
-  expect game.screen().count("(O_O)") == 2
+  expect game.screen().count("(O_O)") == 2 and game.screen().count(">(O_O)<") == 2
   game.wait(300ms)
   game.press("dn")
   game.wait(300ms)
+  expect game.screen().count(">(^_^)<") == 1
   expect game.screen().count("(^_^)") == 1 and not game.screen().contains("(O_O)")
   game.wait(200ms)
   expect not game.screen().contains("(^_^)")
+}
+
+test "the screen shows the whole stage as it is now, and nothing covers it" {
+  var game = Game(App.new(1))
+  game.press(down.repeat(2) + "\r")
+  for keys in ["", "g", "dd", "n", "aaaaaa", "nnn", "g", " "] {
+    game.wait(1300ms)
+    game.press(keys)
+    :on_stage(current) = copy game.state.scene else panic("no concert is under way")
+    drawn = stage.draw(current.concert, current.gesture).text()
+    expect game.screen().lines()[1..stage.podium_row] == drawn.lines()[1..stage.podium_row]
+  }
 }
 
 test "the review follows the last beat, and lists the solo" {
