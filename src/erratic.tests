@@ -1,6 +1,7 @@
 // A helper for tests: a conductor who makes faces at random, all through a concert. Generated lists
 // are too short to reach the later bars, so the moves come from a seed.
 import random
+import ./concert { Concert }
 import ./musician { Expression }
 import ./seating { Direction }
 
@@ -25,4 +26,12 @@ pub fn moves(seed: u64, bars: Int) -> List<Move> {
   }
 
   made
+}
+
+pub fn make(edit performance: Concert, move: Move) {
+  match move {
+    :beat => performance.next_beat()
+    :sweep(direction) => performance.sweep(direction)
+    :express(expression) => performance.express(expression)
+  }
 }

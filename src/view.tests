@@ -1,5 +1,6 @@
 // A Session runs the view with no terminal.
 import ./concert { Concert }
+import ./erratic
 import ./musician { Part }
 import ./program
 import ./seating
@@ -154,6 +155,38 @@ test "a long review scrolls to its end" {
   game.press(down.repeat(40))
   expect game.screen().contains("Bass, due at bar 6, is believed to be still counting.")
   expect game.screen().contains("Entrances that needed no help: 0")
+}
+
+test "every entrance of a symphony can be scrolled to on the smallest screen" (seed: u64) {
+  var game = Game(App.new(seed))
+  game.press(down.repeat(2) + "\r")
+  var performance = game.concert()
+  for move in erratic.moves(seed, performance.last_bar) { erratic.make(edit performance, move) }
+  game = game_of(performance)
+  game.wait(750ms)
+
+  var seen = ""
+  for _ in 0..60 {
+    seen.add(game.screen())
+    game.press(down)
+  }
+
+  var unaided = 0
+  for player in performance.musicians {
+    name = player.part.instrument.title
+    for i, cue in player.part.cues {
+      match player.entrances.get(i) {
+        none => expect seen.contains("{name}, due at bar {cue},")
+        some(made) if made.bar != cue => expect seen.lines().any(line => {
+          line.contains("{name}, {(made.bar - cue).abs()} bar") and line.contains("for bar {cue}")
+        })
+        some(made) if made.nudges != 0 => expect seen.contains("{name} at bar {cue}")
+        some(_) => unaided += 1
+      }
+    }
+  }
+
+  expect seen.contains("Entrances that needed no help: {unaided}")
 }
 
 test "the foyer explains the stage, and begins the piece that's chosen" {
