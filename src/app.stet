@@ -6,6 +6,7 @@ import ./metronome { Metronome }
 import ./musician { Expression }
 import ./program { Piece }
 import ./review { Review }
+import ./seating { Instrument }
 import ./stage { Gesture }
 
 // A concert that's under way.
@@ -23,6 +24,15 @@ pub fn Show.new(piece: Piece, take performance: Concert) -> Show {
 }
 
 pub fn Show.express(edit self, expression: Expression) {
+  // Those who are shown reacting are the ones who were in reach.
+  claim @gesture is some(made) and made.expression == expression
+  claim every instrument: Instrument {
+    (@gesture is some(made) and made.reached.has(instrument))
+      == any player in old @concert.musicians {
+        player.part.instrument == instrument and (old @concert).has_eye_of(player)
+      }
+  }
+
   watching = @concert.musicians.filter(player => @concert.has_eye_of(player))
   @gesture = Gesture { expression, reached: watching.map(player => player.part.instrument) }
   @gestures_made += 1

@@ -13,6 +13,7 @@ pub table is_fault(verdict: Verdict) -> Bool {
 pub fn judge(cue: Int, entrance: Entrance?) -> Verdict {
   // Nobody who came in on the true bar is blamed, and nobody else is let off.
   claim is_fault(result) == not (entrance is some(made) and made.bar == cue)
+  claim (result is :saved | :unaided) == (entrance is some(made) and made.bar == cue)
 
   // Nods and glares that cancel out have saved nothing.
   claim (result is :saved) == (entrance is some(made) and made.bar == cue and made.nudges != 0)
@@ -33,6 +34,13 @@ pub fn Finding.verdict(self) -> Verdict { judge(@cue, @entrance) }
 
 // Whether the conductor pushed the player in the direction that they went wrong.
 pub fn Finding.was_misled(self) -> Bool {
+  // **I'm only blamed for a solo, and only if my nods or glares pushed the player that way.**
+  claim result == match @verdict() {
+    :early(_) => @entrance is some(made) and made.nudges >= 1
+    :late(_) => @entrance is some(made) and made.nudges <= -1
+    :saved | :unaided | :missed => false
+  }
+
   made = @entrance else return false
   (made.bar < @cue and made.nudges > 0) or (made.bar > @cue and made.nudges < 0)
 }
@@ -70,6 +78,8 @@ pub fn findings(musicians: [Musician]) -> List<Finding> {
     }
   }
 
+  claim every i in 1..result.size { result[i - 1].cue <= result[i].cue }
+
   musicians.flat_map(player => findings_for(player)).sorted_by(finding => finding.cue)
 }
 
@@ -80,5 +90,22 @@ pub fn stars(saves: Size, faults: Size) -> Stars {
   claim (result == 5) == (faults == 0)
   claim if saves == 0 and faults > 0 { result == 1 }
 
+  // Short of five, there's one more star for each whole quarter that was saved.
+  claim if faults > 0 {
+    (result - 1) * (saves + faults) <= 4 * saves < result * (saves + faults)
+  }
+
   if faults == 0 { 5 } else { 1 + 4 * saves / (saves + faults) }
+}
+
+// **Saving an entrance never costs me a star, and a fault never earns me one.**
+pub proof fn doing_better_never_scores_worse(
+  saves: Size,
+  faults: Size,
+  more_saves: Size,
+  fewer_faults: Size,
+) {
+  require more_saves >= saves and fewer_faults <= faults
+
+  claim stars(more_saves, fewer_faults) >= stars(saves, faults)
 }

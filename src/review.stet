@@ -22,6 +22,12 @@ pub fn Review.new(findings: [Finding]) -> Review {
       and result.missed.has(finding) == (finding.entrance is none)
   }
 
+  // Each list keeps the order, and holds nothing else.
+  claim result.saved == findings.filter(finding => finding.verdict() is :saved)
+  claim result.solos == findings.filter(finding => finding.verdict() is :early(_) | :late(_))
+  claim result.missed == findings.filter(finding => finding.verdict() is :missed)
+  claim result.unaided == findings.filter(finding => finding.verdict() is :unaided)
+
   var review = Review { saved: [], solos: [], missed: [], unaided: [] }
   for finding in findings {
     match finding.verdict() {
@@ -35,7 +41,11 @@ pub fn Review.new(findings: [Finding]) -> Review {
   review
 }
 
-pub fn Review.stars(self) -> Stars { judging.stars(@saved.size, @solos.size + @missed.size) }
+pub fn Review.stars(self) -> Stars {
+  claim (result == 5) == (@solos.is_empty() and @missed.is_empty())
+
+  judging.stars(@saved.size, @solos.size + @missed.size)
+}
 
 pub table headline(stars: Stars) -> Str {
   5    => "WHO NEEDS A BATON?"
