@@ -1,6 +1,7 @@
 import ./judging { Verdict }
+import ./musician { Musician }
 
-fn performance_of(piece: Piece, seed: u32) -> Concert {
+fn performance_of(piece: Piece, seed: u64) -> Concert {
   var rng = random.new(seed)
   piece.perform(edit rng)
 }
@@ -26,7 +27,7 @@ fn mend_lone_players(edit performance: Concert) {
   }
 }
 
-test "a conductor who waits for a clear look saves every slip" (piece: Piece, seed: u32) {
+test "a conductor who waits for a clear look saves every slip" (piece: Piece, seed: u64) {
   var performance = performance_of(piece, seed)
   while performance.has_beats_left() {
     performance.next_beat()
@@ -39,7 +40,62 @@ test "a conductor who waits for a clear look saves every slip" (piece: Piece, se
   expect verdicts(performance).count(verdict => verdict is :saved) == slip_count(performance)
 }
 
-test "a conductor who does nothing saves nothing, and gets solos" (piece: Piece, seed: u32) {
+// Returns the aims from which an expression would reach this player and nobody else. It supposes
+// that the others are all counting, since one who is far out may be at any time.
+fn lone_aims(performance: Concert, target: Musician, beat: Int) -> List<Int> {
+  var aims = List<Int>()
+  for aim in 0..=11 {
+    seen = performance.musicians.filter(player => {
+      player.part.instrument.line - aim is 0 | 1 and not player.part.is_ducking(beat)
+    })
+
+    if seen == [target] { aims.push(aim) }
+  }
+
+  aims
+}
+
+test "each slip has a rest to itself, a bar to be noticed, and then two clear beats" (
+  piece: Piece,
+  seed: u64,
+) {
+  performance = performance_of(piece, seed)
+  for player in performance.musicians {
+    cues = player.part.cues
+    for bar, _ in player.part.slips {
+      cue = cues.first_where(later => later > bar) else panic("a slip follows the last cue")
+      silent_from = (cues.last_where(earlier => earlier <= bar) else -2) + 3
+      expect bar > silent_from
+      expect player.part.slips.count((other, _) => silent_from <= other <= cue) == 1
+
+      // One who has skipped comes in as the bar before the cue begins.
+      var has_look = false
+      for beat in 4 * bar..4 * (cue - 2) - 1 {
+        next = lone_aims(performance, player, beat + 1)
+        if lone_aims(performance, player, beat).any(aim => next.has(aim)) { has_look = true }
+      }
+
+      expect has_look
+    }
+  }
+}
+
+test "no seat is taken twice, and nobody is due in while still playing" (piece: Piece, seed: u64) {
+  players = performance_of(piece, seed).musicians
+  expect Set.of(players.map(player => player.part.instrument)).size == players.size
+  for player in players {
+    cues = player.part.cues
+    for i in 1..cues.size { expect cues[i] >= cues[i - 1] + 3 }
+  }
+}
+
+test "players skip numbers and repeat them" {
+  slips =
+    performance_of(each(Piece.all), 1).musicians.flat_map(player => player.part.slips.values())
+  expect slips.has(:skip) and slips.has(:repeat)
+}
+
+test "a conductor who does nothing saves nothing, and gets solos" (piece: Piece, seed: u64) {
   var performance = performance_of(piece, seed)
   while performance.has_beats_left() { performance.next_beat() }
   expect not verdicts(performance).has(:saved)
@@ -49,7 +105,7 @@ test "a conductor who does nothing saves nothing, and gets solos" (piece: Piece,
 test "every piece has its full share of slips and cues, and ends on one chord" {
   piece = each(Piece.all)
   for seed in 0..100 {
-    performance = performance_of(piece, u32(seed))
+    performance = performance_of(piece, u64(seed))
     expect slip_count(performance) == piece.slips
     expect performance.musicians.all(player => player.part.cues.size == piece.cues_each)
     expect performance.musicians.all(player => player.part.cues.last() == piece.bars - 2)
