@@ -1,4 +1,7 @@
+import random
+import ./erratic
 import ./musician { Part, Slip }
+import ./program { Piece }
 import ./seating { Instrument }
 
 fn drawn(performance: Concert, expression: Expression? = none) -> Text {
@@ -16,6 +19,30 @@ test "the true bar and its beat are shown" {
   for _ in 0..38 { performance.next_beat() }
   expect drawn(performance).contains("BAR   █  █ █  of 24")
   expect drawn(performance).contains("○ ○ ● ○")
+}
+
+const digits: List<Text> = [
+  "█▀█ ▄█  ▀▀█ ▀▀█ █ █ █▀▀ █▀▀ ▀▀█ █▀█ █▀█",
+  "█ █  █  █▀▀  ▀█ ▀▀█ ▀▀█ █▀█   █ █▀█ ▀▀█",
+  "█▄█ ▄█▄ █▄▄ ▄▄█   █ ▄▄█ █▄█   █ █▄█ ▄▄█",
+]
+
+test "every bar and beat of the longest piece reads true" {
+  var performance = Concert.new(44, [])
+  for beat in 0..176 {
+    if beat > 0 { performance.next_beat() }
+    bar = beat / 4 + 1
+    places: List<Int> = if bar < 10 { [bar] } else { [bar / 10, bar % 10] }
+    text = drawn(performance)
+    for row, shapes in digits {
+      cells = text.lines()[podium_row + 1 + row].char_list()
+      for place, digit in places {
+        expect cells[11 + 4 * place..][..3] == shapes.char_list()[4 * digit..][..3]
+      }
+    }
+
+    expect text.contains(["● ○ ○ ○", "○ ● ○ ○", "○ ○ ● ○", "○ ○ ○ ●"][beat % 4])
+  }
 }
 
 test "the eyebrows show the expression, and the pupils follow the gaze" {
@@ -39,4 +66,49 @@ test "the critic notes saves and solos as they happen, with the latest first" {
   expect lines[podium_row + 1].ends_with("6: Horn 1 bar late")
   expect lines[podium_row + 2].ends_with("5: Oboe saved!")
   expect lines[podium_row + 3].ends_with("4: Tuba 1 bar early")
+}
+
+test "the tally and the notes follow the entrances of an erratic concert" (
+  piece: Piece,
+  seed: u64,
+) {
+  var rng = random.new(seed)
+  var performance = piece.perform(edit rng)
+  for move in erratic.moves(seed, piece.bars) {
+    erratic.make(edit performance, move)
+    if move is :beat and performance.beat % 8 == 7 { expect_true_notes(performance) }
+  }
+}
+
+fn expect_true_notes(performance: Concert) {
+  var saves = 0, news = List<(Int, Text)>()
+  for player in performance.musicians {
+    for i, made in player.entrances {
+      lateness = made.bar - player.part.cues[i]
+      if lateness == 0 and made.nudges == 0 { continue }
+      if lateness == 0 { saves += 1 }
+      gap = lateness.abs().with_noun("bar", "bars")
+      outcome: Text = if lateness < 0 {
+        "{gap} early"
+      } else if lateness > 0 {
+        "{gap} late"
+      } else {
+        "saved!"
+      }
+
+      news.push((made.bar, "{made.bar}: {player.part.instrument.title} {outcome}"))
+    }
+  }
+
+  text = drawn(performance)
+  lines = text.lines()
+  expect lines[0].words().list()[1..].join(" ") == "Saved {saves} Solos {news.size - saves}"
+
+  // Entrances in the same bar may be noted in any order.
+  news.sort_by(note => -note.0)
+  for i, (bar, _) in news.first_items(4) {
+    expect news.any(
+      note => note.0 == bar and lines[podium_row + 1 + i].trim().ends_with(" {note.1}")
+    )
+  }
 }
