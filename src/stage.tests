@@ -191,6 +191,45 @@ test "the beam that's drawn crosses just the faces that are in the gaze" {
   }
 }
 
+fn background_at(frame: Frame, column: Int, row: Int) -> Color {
+  var end = 0
+  for run in frame.runs()[row] {
+    end += run.text.char_count()
+    if column < end { return run.style.background }
+  }
+
+  panic("the cell is off the stage")
+}
+
+test "the light falls on the seats in the gaze, whether or not they're taken" {
+  (gesture, light): (Gesture?, Color) = each(
+    (none, palette.gaze),
+    (some(Gesture { expression: :nod, reached: [] }), palette.nod),
+    (some(Gesture { expression: :glare, reached: [] }), palette.glare),
+  )
+  seated = Instrument.all.first_items(each(0, 18))
+  var performance = Concert.new(12, seated.map(instrument => Part { instrument, cues: [7] }))
+  for _ in 0..5 { performance.sweep(:left) }
+  for aim in 0..=11 {
+    frame = draw(performance, gesture)
+    for instrument in Instrument.all {
+      (column, row) = face_cell(instrument)
+      is_lit = instrument.line - aim is 0 | 1
+      expect background_at(frame, column, row) == if is_lit { light } else { palette.dark }
+    }
+
+    performance.sweep(:right)
+  }
+}
+
+test "a bubble that's out has the color that the foyer explains" {
+  (expression, style) = each((Expression.nod, palette.ahead), (Expression.glare, palette.behind))
+  var performance = Concert.new(12, [Part { instrument: :viola, cues: [7] }])
+  performance.express(expression)
+  (column, row) = face_cell(:viola)
+  expect background_at(draw(performance, none), column, row - 1) == style.background
+}
+
 test "in a full orchestra, nobody's name is covered" {
   var rng = random.new(1)
   text = draw(Piece.symphony.perform(edit rng), none).text()

@@ -94,6 +94,7 @@ test "each piece is played at its own tempo, and for its own length" {
   }
 
   expect game.state.scene is :reviewed(piece, _) and piece == program.Piece.all[place]
+  expect game.screen().contains(program.Piece.all[place].title)
 }
 
 test "keys that arrive together are one expression each" {
@@ -106,6 +107,7 @@ test "those who saw an expression react for a moment" {
   var game = duet()
   game.press("g")
   expect game.screen().count("(O_O)") == 2 and game.screen().count(">(O_O)<") == 2
+  expect game.screen().contains("▀▀█▄▄ ▄▄█▀▀")
   game.wait(300ms)
   game.press("dn")
   game.wait(300ms)
@@ -124,6 +126,16 @@ test "the screen shows the whole stage as it is now, and nothing covers it" {
     :on_stage(current) = copy game.state.scene else panic("no concert is under way")
     drawn = stage.draw(current.concert, current.gesture).text()
     expect game.screen().lines()[1..stage.podium_row] == drawn.lines()[1..stage.podium_row]
+  }
+}
+
+test "a larger terminal has the whole picture in its middle" {
+  var game = duet()
+  smallest = game.screen()
+  game.resize(120, 40)
+  larger = game.screen()
+  for row, line in smallest.lines() {
+    expect larger.lines()[8 + row].trim_end() == (" ".repeat(20) + line).trim_end()
   }
 }
 
