@@ -21,6 +21,10 @@ pub fn Metronome.new(period: Duration) -> Metronome {
 }
 
 pub fn Metronome.time_left(self, now: Duration) -> Duration {
+  // Time runs out as it passes, and only while the metronome runs.
+  claim if @since is none { result == @left }
+  claim if @since is some(start) and 0s <= start <= now { result == max(@left - (now - start), 0s) }
+
   since = @since else return @left
   (@left - (now - since)).clamp(0s, @left)
 }
