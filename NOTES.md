@@ -3,6 +3,7 @@
 ## Open questions
 - **What does a bubble count?** SPEC.md says that players count their silent bars. Here a bubble holds the bar of the piece that its player believes has been reached, so that every bubble can be compared with one true bar.
 - **Does a nod that completes a count bring the player in at once, or at the next barline?** Here it's at once, so a late player can be saved in the very bar of the entrance, and a careless nod can start a solo.
+- **Should a pause hide the stage?** Here it stays in view, so a pause gives time to think, though none to conduct.
 
 ## Rules that must always hold
 1. A nod or a glare reaches everyone who is looking up within my gaze, and nobody else.
@@ -12,14 +13,16 @@
 5. The review accounts for every written entrance, once.
 6. The stage doesn't lie: those shown looking up in my gaze are the ones whom I'd reach.
 7. Every concert can be rescued. Each slip leaves me a clear look at that player alone, before it's too late.
+8. Pausing wins me no time to conduct, however often I do it.
 
 ## Other rules
 - A bar has four beats. An entrance is followed by three bars of playing, and every piece ends on a chord for everybody.
 - Players who are playing, or have no entrance left, aren't looking up and don't slip.
 - A wrong count stays wrong after an entrance, until it's mended. A count can be glared below one. From -10 down, its bubble shows the count alone.
-- A slip happens at a barline, at most once in each rest. After its bar, there are two beats in a row in which that player can be caught alone.
+- A slip happens at a barline, at most once in each rest. A rest lasts until the player really comes in, however early or late, and a second slip that falls in it is dropped.
+- After a slip's bar, there are two beats in a row in which that player can be caught alone, if their count was right until then.
 - Each key press is one expression, with no wait between them.
 - An early or late entrance is a solo. One that hasn't been made when the last bar ends is listed as never having come in.
 - Five stars means no solos and no missed entrances. Otherwise, one to four follow the share of saves among saves and faults.
-- Nothing can be conducted during a pause, and the concert waits while the terminal is too small. The beat then carries on from where it stopped, so neither wins any time.
+- Nothing can be conducted during a pause, and the concert waits while the terminal is too small. The beat then carries on from where it stopped.
 - Nothing is saved between runs.

@@ -26,12 +26,24 @@ It needs a UTF-8 terminal of at least 80 by 24. There are three pieces, of about
 | `(-o-)` | Playing, and past helping |
 
 ## What's proved
-- A nod or a glare moves the count of everyone who is looking up within the gaze by exactly one bar. It changes nobody else, and doesn't move the piece (src/concert.stet).
-- A musician comes in when their own count reaches their cue, never before, and never sits past it. The entrance is recorded with the true bar (src/musician.stet, src/concert.stet).
+- A nod or a glare moves the count of everyone who is looking up within the gaze by exactly one bar. It changes nobody else, and doesn't move the piece. Each row ducks to its own rhythm, and a sweep moves the gaze by one line and does nothing else (src/concert.stet, src/musician.stet).
+- Counts start on the true bar, and move by themselves only at a barline: by one, by two for a skip, and not at all for a repeat. Nobody slips while playing, or twice between one entrance and the next, whatever the conductor does (src/concert.stet, src/musician.stet).
+- A musician comes in when their own count reaches their cue, never before, and never sits past it. The entrance is recorded with the true bar, and three bars of playing follow (src/concert.stet, src/musician.stet).
 - An entrance is a fault unless it's on the true bar. It's a save just when it's on the true bar, and the nods and glares that the player saw since their last entrance don't cancel out (src/judging.stet).
-- The review's lists hold every written entrance once, each under the right heading (src/judging.stet, src/review.stet).
+- The conductor is held to blame just for an early entrance after more nods than glares, or a late one after more glares than nods (src/judging.stet). Printing that as "(you nodded)" or "(you glared)" is only tested.
+- The review's lists hold every written entrance once, each under the right heading and in the order of the score (src/judging.stet, src/review.stet). Handing the finished concert to them, and printing them, are only tested.
+- Five stars means no solos and no missed entrances. More saves or fewer faults never give fewer stars (src/judging.stet, src/review.stet).
+- Stopping or starting the metronome leaves the same time in the beat, and a tick that's less than a beat late doesn't delay the next (src/metronome.stet). That a pause or a small terminal stops it, and that beats come when it says, are only tested.
+
+The proofs are about the rules, and stop short of the keys, the timers, the drawing and the writing of the pieces. They say nothing about a call that panics.
 
 ## What's only tested
-- Every concert can be rescued: a conductor who only acts on a clear look at one player saves every slip, on generated seeds.
-- The players marked on the screen are the ones whom an expression reaches.
-- The rhythm of ducking, what a slip does to a count, the keys, the tempo, pausing, and the review's stars, wording and layout.
+- Every concert can be rescued. On generated seeds, each slip leaves the rest of its bar to notice it and then two beats to catch that player alone, and a conductor who only acts on such looks saves every slip. That's for a player whose count was right until the slip: one who was already ahead may come in sooner.
+- The stage doesn't lie. Every face, `>` `<` mark, bubble and stand is compared with the rules after each move of generated concerts, in which the conductor makes faces at random. The tally and the critic's notes are compared every other bar, and the gaze's light at every aim.
+- The review's page prints every save, solo and missed entrance once, and counts the rest. At 80 by 24, each can be scrolled to.
+- Each piece keeps its own tempo. The beat follows just the time in which the concert could be conducted, however often it's paused or the terminal shrinks.
+- The keys, the foyer, and the review's wording and layout.
+
+## What's checked as it runs
+- A player's cues begin at bar 2 or later and are at least two bars apart, and no beat is played after the last. The proofs rely on these, and a piece that broke one would panic.
+- The program can't read or write files, use the network or run other programs (package.stet).
