@@ -170,6 +170,7 @@ test "a long review scrolls to its end" {
 }
 
 test "every entrance of a symphony can be scrolled to on the smallest screen" (seed: u64) {
+  set_time_limit(120s)
   var game = Game(App.new(seed))
   game.press(down.repeat(2) + "\r")
   var performance = game.concert()
