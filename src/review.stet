@@ -44,6 +44,9 @@ pub fn Review.new(findings: [Finding]) -> Review {
 pub fn Review.stars(self) -> Stars {
   claim (result == 5) == (@solos.is_empty() and @missed.is_empty())
 
+  // A missed entrance counts as a solo does, and one that needed no help doesn't count.
+  claim result == judging.stars(@saved.size, @solos.size + @missed.size)
+
   judging.stars(@saved.size, @solos.size + @missed.size)
 }
 
