@@ -80,6 +80,16 @@ test "each slip has a rest to itself, a bar to be noticed, and then two clear be
   }
 }
 
+test "a player who is ahead from earlier skips doesn't skip straight into a solo" {
+  var performance = performance_of(:symphony, 60)
+  while performance.has_beats_left() {
+    performance.next_beat()
+    expect not performance.musicians.any(player => {
+      player.fresh_slip is some(:skip) and player.is_playing()
+    })
+  }
+}
+
 test "no seat is taken twice, and nobody is due in while still playing" (piece: Piece, seed: u64) {
   players = performance_of(piece, seed).musicians
   expect Set.of(players.map(player => player.part.instrument)).size == players.size
