@@ -80,6 +80,44 @@ test "each slip has a rest to itself, a bar to be noticed, and then two clear be
   }
 }
 
+// Plays on from a slip with no conducting. Returns whether, once the slip's bar is over, this
+// player is still counting for two beats of one lone aim, before the true bar reaches their cue.
+fn gets_clear_look(take performance: Concert, place: Size) -> Bool {
+  slip_bar = performance.bar()
+  made = performance.musicians[place].entrances.size
+  cue = performance.musicians[place].next_cue() else return false
+  var previous = List<Int>()
+  while performance.bar() < cue and performance.musicians[place].entrances.size == made {
+    if performance.bar() > slip_bar {
+      aims = lone_aims(performance, performance.musicians[place], performance.beat)
+      if aims.any(aim => previous.has(aim)) { return true }
+      previous = aims
+    }
+
+    performance.next_beat()
+  }
+
+  false
+}
+
+test "each slip can be caught, however many earlier ones I let go" (piece: Piece, seed: u64) {
+  diligence = [0.0, 0.05, 0.3][seed % 3]
+  var performance = performance_of(piece, seed), rng = random.new(seed), slips_seen = 0
+  while performance.has_beats_left() {
+    performance.next_beat()
+    for place, player in performance.musicians {
+      if performance.beat % 4 == 0 and player.fresh_slip is not none {
+        slips_seen += 1
+        expect player.is_counting() and gets_clear_look(performance, place)
+      }
+    }
+
+    if rng.chance(diligence) { mend_lone_players(edit performance) }
+  }
+
+  expect slips_seen == slip_count(performance)
+}
+
 test "a player who is ahead from earlier skips doesn't skip straight into a solo" {
   var performance = performance_of(:symphony, 60)
   while performance.has_beats_left() {
