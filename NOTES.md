@@ -12,7 +12,7 @@
 4. An entrance is judged against the true bar. Nobody who came in on it is blamed, and I'm only credited with a save if I moved that player's count.
 5. The review accounts for every written entrance, once.
 6. The stage doesn't lie: those shown looking up in my gaze are the ones whom I'd reach.
-7. Every concert can be rescued. Each slip leaves me a clear look at that player alone, before it's too late.
+7. Every concert can be rescued. Each slip leaves me a clear look at that player alone, before it's too late, unless my own nods or glares have put their count further out.
 8. Pausing wins me no time to conduct, however often I do it.
 
 ## Other rules
@@ -20,7 +20,7 @@
 - Players who are playing, or have no entrance left, aren't looking up and don't slip.
 - A wrong count stays wrong after an entrance, until it's mended. A count can be glared below one. From -10 down, its bubble shows the count alone.
 - A slip happens at a barline, at most once in each rest. A rest lasts until the player really comes in, however early or late, and a second slip that falls in it is dropped.
-- After a slip's bar, there are two beats in a row in which that player can be caught alone, if their count was right until then.
+- After a slip's bar, there are two beats in a row in which that player can be caught alone, even if their earlier slips went unmended.
 - Each key press is one expression, with no wait between them.
 - An early or late entrance is a solo. One that hasn't been made when the last bar ends is listed as never having come in.
 - Five stars means no solos and no missed entrances. Otherwise, one to four follow the share of saves among saves and faults.

@@ -38,7 +38,7 @@ It needs a UTF-8 terminal of at least 80 by 24. There are three pieces, of about
 The proofs are about the rules, and stop short of the keys, the timers, the drawing and the writing of the pieces. They say nothing about a call that panics.
 
 ## What's only tested
-- Every concert can be rescued. On generated seeds, each slip leaves the rest of its bar to notice it and then two beats to catch that player alone, and a conductor who only acts on such looks saves every slip. That's for a player whose count was right until the slip: one who was already ahead may come in sooner.
+- Every concert can be rescued. On generated seeds, each slip leaves the rest of its bar to notice it and then two beats to catch that player alone, and a conductor who only acts on such looks saves every slip. The look is there even if that player's earlier slips went unmended, but one whom you've nodded ahead may come in sooner.
 - The stage doesn't lie. Every face, `>` `<` mark, bubble and stand is compared with the rules after each move of generated concerts, in which the conductor makes faces at random. The tally and the critic's notes are compared every other bar, and the gaze's light at every aim.
 - The review's page prints every save, solo and missed entrance once, and counts the rest. At 80 by 24, each can be scrolled to.
 - Each piece keeps its own tempo. The beat follows just the time in which the concert could be conducted, however often it's paused or the terminal shrinks.

@@ -55,14 +55,15 @@ fn write_parts(piece: Piece, edit rng: Rng) -> List<Part> {
 }
 
 // The silence before one of a player's cues. `player` is a position in the list of parts.
-data Rest { player: Size, first_bar: Int, cue: Int }
+// `earliest_entrance` is the bar in which they'd come in after a skip in every rest so far.
+data Rest { player: Size, first_bar: Int, earliest_entrance: Int }
 
 fn rests_in(parts: [Part]) -> List<Rest> {
   var rests = List<Rest>()
   for player, part in parts {
     var first_bar = 1
-    for cue in part.cues {
-      rests.push(Rest { player, first_bar, cue })
+    for earlier_rests, cue in part.cues {
+      rests.push(Rest { player, first_bar, earliest_entrance: cue - earlier_rests - 1 })
       first_bar = cue + phrase_bars
     }
   }
@@ -83,11 +84,11 @@ fn add_slips(edit parts: List<Part>, wanted: Size, edit rng: Rng) {
 }
 
 // Returns the bars of this rest in which a slip could be mended. The conductor gets the rest of the
-// slip's bar to notice it, and has to act before a player who is a bar ahead would come in.
+// slip's bar to notice it, and has to act before the player could come in.
 fn fair_bars(parts: [Part], rest: Rest) -> List<Int> {
-  too_late = concert.first_beat_of(rest.cue - 1)
+  too_late = concert.first_beat_of(rest.earliest_entrance)
   var bars = List<Int>()
-  for bar in rest.first_bar + 1..rest.cue {
+  for bar in rest.first_bar + 1..rest.earliest_entrance {
     if has_clear_look(parts, parts[rest.player], concert.first_beat_of(bar + 1), too_late) {
       bars.push(bar)
     }

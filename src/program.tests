@@ -106,8 +106,12 @@ test "each slip can be caught, however many earlier ones I let go" (piece: Piece
   while performance.has_beats_left() {
     performance.next_beat()
     for place, player in performance.musicians {
-      if performance.beat % 4 == 0 and player.fresh_slip is not none {
-        slips_seen += 1
+      if performance.beat % 4 != 0 or not player.part.slips.has(performance.bar()) { continue }
+      slips_seen += 1
+      if player.fresh_slip is none {
+        // Only someone who came in two bars late can still be playing, and so be spared the slip.
+        expect player.is_playing() and player.count == performance.bar() - 2
+      } else {
         expect player.is_counting() and gets_clear_look(performance, place)
       }
     }
