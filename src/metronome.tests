@@ -27,3 +27,9 @@ test "the beats that were missed in a long freeze aren't played in a rush" {
   metronome.tick(7600ms)
   expect metronome.time_left(7600ms) == 650ms
 }
+
+test "the beat after a freeze doesn't flash by" {
+  var metronome = started_at(0s)
+  metronome.tick(3700ms)
+  expect metronome.time_left(3700ms) == 750ms
+}
