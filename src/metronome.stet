@@ -47,6 +47,9 @@ pub fn Metronome.set_running(edit self, is_running: Bool, now: Duration) {
 pub fn Metronome.tick(edit self, now: Duration) {
   claim @since == some(now) and @period == old @period and @left > 0s
 
+  // **However late the tick, I get at least half a beat to act in.**
+  claim @left >= @period - @left
+
   // **The next beat is due one period after this one was.**
   claim if old @since is some(start) and 0s <= start <= now {
     late = now - start - old @left
