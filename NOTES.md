@@ -25,4 +25,5 @@
 - An early or late entrance is a solo. One that hasn't been made when the last bar ends is listed as never having come in.
 - Five stars means no solos and no missed entrances. Otherwise, one to four follow the share of saves among saves and faults.
 - Nothing can be conducted during a pause, and the concert waits while the terminal is too small. The beat then carries on from where it stopped.
+- Ctrl-Z stops the beat until the program is resumed. If the machine stalls, no beat is skipped: a delay of up to half a beat is made up, and a longer one puts the rest of the piece back.
 - Nothing is saved between runs.

@@ -33,7 +33,7 @@ It needs a UTF-8 terminal of at least 80 by 24. There are three pieces, of about
 - The conductor is held to blame just for an early entrance after more nods than glares in that rest, or a late one after more glares than nods (src/judging.stet). Printing that as "(you nodded)" or "(you glared)" is only tested.
 - The review's lists hold every written entrance once, each under the right heading and in the order of the score (src/judging.stet, src/review.stet). Handing the finished concert to them, and printing them, are only tested.
 - Five stars means no solos and no missed entrances. More saves or fewer faults never give fewer stars (src/judging.stet, src/review.stet).
-- Stopping or starting the metronome leaves the same time in the beat, and a tick that's less than a beat late doesn't delay the next (src/metronome.stet). That a pause or a small terminal stops it, and that beats come when it says, are only tested.
+- Stopping or starting the metronome leaves the same time in the beat, and a tick that's up to half a beat late doesn't delay the next. A later one is followed by a whole beat, so none is cut to less than half (src/metronome.stet). That a pause or a small terminal stops it, and that beats come when it says, are only tested.
 
 The proofs are about the rules, and stop short of the keys, the timers, the drawing and the writing of the pieces. They say nothing about a call that panics.
 

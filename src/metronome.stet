@@ -42,22 +42,25 @@ pub fn Metronome.set_running(edit self, is_running: Bool, now: Duration) {
   @since = if is_running { now } else { none }
 }
 
-// Begins the next beat. A tick that comes late shortens that beat, so that the tempo doesn't drag.
-// Whole beats that went by, as when the program was suspended, are skipped.
+// Begins the next beat. A tick that comes a little late shortens that beat, so that the tempo
+// doesn't drag. After a longer stall, the piece carries on with a whole beat.
 pub fn Metronome.tick(edit self, now: Duration) {
-  claim @since == some(now) and @period == old @period and @left > 0s
+  claim @since == some(now) and @period == old @period
 
   // **However late the tick, I get at least half a beat to act in.**
   claim @left >= @period - @left
 
-  // **The next beat is due one period after this one was.**
+  // **The next beat is due one period after this one was,** if that leaves half a beat.
   claim if old @since is some(start) and 0s <= start <= now {
     late = now - start - old @left
-    if 0s <= late < @period { @left == @period - late }
+    if late >= 0s {
+      @left == if late <= @period - late { @period - late } else { @period }
+    }
   }
 
   since = @since else panic("a stopped metronome doesn't tick")
   lateness = max(now - since - @left, 0s)
-  @left = @period - (lateness - lateness.round_down(@period))
+  shortened = @period - lateness
+  @left = if shortened >= lateness { shortened } else { @period }
   @since = now
 }

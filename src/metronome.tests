@@ -25,11 +25,18 @@ test "late ticks don't drag the tempo" {
 test "the beats that were missed in a long freeze aren't played in a rush" {
   var metronome = started_at(0s)
   metronome.tick(7600ms)
-  expect metronome.time_left(7600ms) == 650ms
+  expect metronome.time_left(7600ms) == 750ms
 }
 
 test "the beat after a freeze doesn't flash by" {
   var metronome = started_at(0s)
   metronome.tick(3700ms)
   expect metronome.time_left(3700ms) == 750ms
+}
+
+test "up to half a beat of lateness is made up" {
+  (now, left) = each((1125ms, 375ms), (1126ms, 750ms))
+  var metronome = started_at(0s)
+  metronome.tick(now)
+  expect metronome.time_left(now) == left
 }
