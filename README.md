@@ -26,12 +26,12 @@ It needs a UTF-8 terminal of at least 80 by 24. There are three pieces, of about
 | `(-o-)` | Playing, and past helping |
 
 ## What's proved
-- A nod or a glare moves the count of everyone who is looking up within the gaze by exactly one bar. It changes nobody else, and doesn't move the piece. Each row ducks to its own rhythm, and a sweep moves the gaze by one line and does nothing else (src/concert.stet, src/musician.stet).
+- A nod or a glare moves the count of everyone who is looking up within the gaze by exactly one bar. It changes nobody else, and doesn't move the piece. Each row ducks to its own rhythm, and a sweep moves the gaze by one line and does nothing else (src/app.stet, src/concert.stet, src/musician.stet).
 - Counts start on the true bar, and move by themselves only at a barline: by one, by two for a skip, and not at all for a repeat. Nobody slips while playing, or twice between one entrance and the next, whatever the conductor does (src/concert.stet, src/musician.stet).
 - A musician comes in when their own count reaches their cue, never before, and never sits past it. The entrance is recorded with the true bar, and three bars of playing follow (src/concert.stet, src/musician.stet).
 - An entrance is a fault unless it's on the true bar. It's a save just when it's on the true bar, and the nods and glares that the player saw since their last entrance don't cancel out (src/judging.stet).
 - The conductor is held to blame just for an early entrance after more nods than glares in that rest, or a late one after more glares than nods (src/judging.stet). Printing that as "(you nodded)" or "(you glared)" is only tested.
-- The review's lists hold every written entrance once, each under the right heading and in the order of the score (src/judging.stet, src/review.stet). Handing the finished concert to them, and printing them, are only tested.
+- The review's lists hold every written entrance once, each under the right heading and in the order of the score (src/judging.stet, src/review.stet). The review follows the last beat, and is of that concert and all of its players (src/app.stet). Printing it is only tested.
 - Five stars means no solos and no missed entrances. More saves or fewer faults never give fewer stars (src/judging.stet, src/review.stet).
 - Stopping or starting the metronome leaves the same time in the beat, and a tick that's up to half a beat late doesn't delay the next. A later one is followed by a whole beat, so none is cut to less than half (src/metronome.stet). That a pause or a small terminal stops it, and that beats come when it says, are only tested.
 

@@ -1,9 +1,9 @@
 // The state of the interface. There are no ports here, so the view says when a beat has passed.
 import random { Rng }
 import ./concert { Concert }
-import ./judging
+import ./judging { Finding }
 import ./metronome { Metronome }
-import ./musician { Expression }
+import ./musician { Expression, Musician }
 import ./program { Piece }
 import ./review { Review }
 import ./seating { Instrument }
@@ -33,6 +33,17 @@ pub fn Show.express(edit self, expression: Expression) {
       }
   }
 
+  // **The face that I'm shown making is the one that they take to heart, once.**
+  claim @concert.beat == old @concert.beat
+    and @concert.musicians.size == old @concert.musicians.size
+  claim every i, before in old @concert.musicians {
+    if (old @concert).has_eye_of(before) {
+      musician.heeds(before, @concert.musicians[i], expression, @concert.bar())
+    } else {
+      identical(@concert.musicians[i], before)
+    }
+  }
+
   watching = @concert.musicians.filter(player => @concert.has_eye_of(player))
   @gesture = Gesture { expression, reached: watching.map(player => player.part.instrument) }
   @gestures_made += 1
@@ -53,7 +64,35 @@ pub fn App.begin_concert(edit self) {
 
 // The review follows the last beat.
 pub fn App.next_beat(edit self) {
+  claim if old @scene is :on_stage(before) and before.concert.has_beats_left() {
+    @scene is :on_stage(after) and after.concert.beat == before.concert.beat + 1
+  }
+
+  // **The critic reviews the concert that I gave, and leaves nobody out.**
+  claim if old @scene is :on_stage(before) and not before.concert.has_beats_left() {
+    @scene is :reviewed(piece, notice)
+      and piece == before.piece
+      and accounts_for(notice, before.concert.musicians)
+  }
+
   :on_stage(show) = edit @scene else return
   if show.concert.has_beats_left() { return show.concert.next_beat() }
   @scene = :reviewed(show.piece, Review(judging.findings(show.concert.musicians)))
+}
+
+// Each written entrance is under its heading, and there's nothing else.
+spec fn accounts_for(notice: Review, musicians: [Musician]) -> Bool {
+  listed = notice.saved.size + notice.solos.size + notice.missed.size + notice.unaided.size
+  listed == musicians.sum(player => player.part.cues.size) and every player in musicians {
+    every i, cue in player.part.cues {
+      entrance = player.entrances.get(i)
+      finding = Finding { instrument: player.part.instrument, cue, entrance }
+      match entrance {
+        none => notice.missed.has(finding)
+        some(made) if made.bar != cue => notice.solos.has(finding)
+        some(made) if made.nudges != 0 => notice.saved.has(finding)
+        some(_) => notice.unaided.has(finding)
+      }
+    }
+  }
 }
