@@ -1,4 +1,5 @@
 // A Session runs the view with no terminal.
+import random
 import ./concert { Concert }
 import ./erratic
 import ./musician { Part }
@@ -101,6 +102,40 @@ test "keys that arrive together are one expression each" {
   var game = duet()
   game.press("gggng")
   expect game.counts() == [-2, -2]
+}
+
+test "every key has its effect, from the first beat of a concert to the last" (seed: u64) {
+  set_time_limit(120s)
+  var rng = random.new(seed)
+  var expected = Concert.new(5, seating.Instrument.all.map(instrument => {
+    Part { instrument, cues: [2 + rng.below(30)] }
+  }))
+
+  var game = game_of(expected)
+  for move in erratic.moves(seed, expected.last_bar) {
+    erratic.make(edit expected, move)
+    match move {
+      :beat => game.wait(750ms)
+      :sweep(:left) => game.press(if rng.chance(0.5) { left } else { "a" })
+      :sweep(:right) => game.press(if rng.chance(0.5) { right } else { "d" })
+      :express(:nod) => game.press(if rng.chance(0.5) { up } else { "n" })
+      :express(:glare) => game.press(if rng.chance(0.5) { down } else { "g" })
+    }
+
+    expect game.concert() == expected
+  }
+}
+
+test "a pause that's pressed just as a beat falls due doesn't lose that beat" {
+  var game = duet()
+  game.session.advance(750ms)
+  game.press(" ")
+  game.wait(5s)
+  game.press(" ")
+  game.wait(749ms)
+  expect game.concert().beat == 1
+  game.wait(1ms)
+  expect game.concert().beat == 2
 }
 
 test "those who saw an expression react for a moment" {
@@ -254,7 +289,7 @@ test "nor does shrinking the terminal again and again" {
   expect game.concert().beat == 8
 }
 
-type Stall = pause | pause_twice | resize | glare
+type Stall = pause | pause_twice | narrow | shorten | glare
 
 // Generated numbers are mostly small, so the waits are named: parts of a beat, a beat, and more.
 table Delay | time: Duration {
@@ -280,9 +315,13 @@ test "the beat follows just the time in which I could conduct" (steps: List<(Del
         game.press("p")
         game.press("p")
       }
-      :resize => {
+      :narrow => {
         fits = not fits
         game.resize(if fits { 80 } else { 79 }, 24)
+      }
+      :shorten => {
+        fits = not fits
+        game.resize(80, if fits { 24 } else { 23 })
       }
       :glare => game.press("g")
     }
