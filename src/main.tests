@@ -47,6 +47,23 @@ test "a whole concert is played from the foyer to the review, and the seed decid
   expect Stdout.out.contains("Oboe, 1 bar early for bar 14")
 }
 
+// Returns all that's drawn in the first ten seconds of a Serenade.
+fn opening() -> List<u8> {
+  Stdout.out = []
+  Stdin.after(1s, "\r")
+  Stdin.after(11s, "q")
+  expect main() == 0
+  Stdout.out
+}
+
+test "two runs give the same concert only if they're given a seed" {
+  run_as_written()
+  is_seeded = each(false, true)
+  if is_seeded { Env.arguments = ["--seed", "3"] }
+  first = opening()
+  expect (opening() == first) == is_seeded
+}
+
 test "a seed that isn't a number is refused" {
   run_as_written()
   Env.arguments = ["--seed", "many"]

@@ -88,13 +88,13 @@ test "the page has room for a whole symphony of saves, solos or missed entrances
   expect entries_in(printed(findings)) == entries_for(findings)
 }
 
-test "the headline and the stars agree" {
-  (saves, marks, headline) = each(
-    (0, "★☆☆☆☆", "ALL THE RIGHT NOTES"),
-    (1, "★★☆☆☆", "EYEBROWS RAISED"),
-    (2, "★★★☆☆", "HIGHBROW IN PLACES"),
-    (3, "★★★★☆", "A FACE TO WATCH"),
-    (4, "★★★★★", "WHO NEEDS A BATON?"),
+test "the headline, the opinion and the stars agree" {
+  (saves, marks, headline, opinion) = each(
+    (0, "★☆☆☆☆", "ALL THE RIGHT NOTES", "a deeply personal account"),
+    (1, "★★☆☆☆", "EYEBROWS RAISED", "made many faces"),
+    (2, "★★★☆☆", "HIGHBROW IN PLACES", "Long stretches"),
+    (3, "★★★★☆", "A FACE TO WATCH", "in fine form"),
+    (4, "★★★★★", "WHO NEEDS A BATON?", "Not a note was out of place"),
   )
   notice = Review(List.filled_by(4, i => Finding {
     instrument: :oboe,
@@ -105,4 +105,5 @@ test "the headline and the stars agree" {
   var session = ui.Session.new((78, 24))
   page = session.render((edit provider) => with ui.View = edit provider { show("Trio", notice) })
   expect page.text().contains("Trio  {marks}") and page.text().contains(headline)
+  expect page.text().contains(opinion)
 }

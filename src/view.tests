@@ -245,6 +245,26 @@ test "the foyer explains the stage, and begins the piece that's chosen" {
   expect game.screen().contains("The Uncountable Symphony") and game.counts().size == 18
 }
 
+test "the advice on the screen names the keys that mend a count" {
+  var game = Game(App.new(1))
+  expect game.screen().contains("(12)+1  skipped a number. Glare (↓ or g)")
+  expect game.screen().contains("(10)-1  repeated a number. Nod (↑ or n)")
+  game.press("\r")
+  expect game.screen().contains("↑ nod: count +1    ↓ glare: count -1")
+}
+
+test "the foyer and the stage both give the size of the piece" {
+  (place, players, bars) = each((0, 8, 24), (1, 12, 34), (2, 18, 44))
+  var game = Game(App.new(1))
+  game.press(down.repeat(place))
+  chosen = "> {program.Piece.all[place].title}"
+  expect game.screen()
+    .lines()
+    .any(row => row.contains(chosen) and row.contains(" {players} players"))
+  game.press("\r")
+  expect game.counts().size == players and game.screen().contains("of {bars}")
+}
+
 test "after the review, the next concert is a new one" {
   var game = Game(App.new(1))
   game.press("\r")
