@@ -112,7 +112,8 @@ test "every key has its effect, from the first beat of a concert to the last" (s
   }))
 
   var game = game_of(expected)
-  for move in erratic.moves(seed, expected.last_bar) {
+  on_last_beat: List<erratic.Move> = [:express(:glare), :express(:nod)]
+  for move in erratic.moves(seed, expected.last_bar) + on_last_beat {
     erratic.make(edit expected, move)
     match move {
       :beat => game.wait(750ms)
