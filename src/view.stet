@@ -39,7 +39,7 @@ fn choose_piece(edit state: App) {
 }
 
 fn conduct(edit state: App, columns: Size, rows: Size) {
-  :on_stage(current) = edit state.scene else return
+  :on_stage(current) = edit state.scene else panic("only a concert is conducted")
 
   // Nobody can be conducted from off the screen, so the concert waits.
   fits = columns >= stage.columns and rows >= stage.rows
@@ -62,7 +62,7 @@ fn conduct(edit state: App, columns: Size, rows: Size) {
 // `ui.every` would start the beat afresh after each pause, so that pausing often stopped the piece.
 // This timer is named after the time that it's set, so that each setting is a new one.
 fn has_ticked(edit metronome: Metronome) -> Bool {
-  since = metronome.since else return false
+  since = metronome.since else panic("the metronome runs whenever I can conduct")
   is_due = ui.after("beat {since.micros()}", metronome.left)
   if is_due { metronome.tick(ui.elapsed()) }
   is_due
