@@ -23,27 +23,29 @@ It needs a UTF-8 terminal of at least 80 by 24. There are three pieces, of about
 | `(o_o)`, `>(o_o)<` | Looking up, and looking up within your gaze |
 | `(._.)` | Still looking up, but ducks on the next beat |
 | `_,,,_` | Behind the stand. The hair stands up a beat before the player returns |
+| `(^_^)`, `(O_O)` | Has just seen your nod, or your glare |
 | `(-o-)` | Playing, and past helping |
+| `(-_-)` | Has no entrance left |
 
 ## What's proved
 - A nod or a glare moves the count of everyone who is looking up within the gaze by exactly one bar. It changes nobody else, and doesn't move the piece. Each row ducks to its own rhythm, and a sweep moves the gaze by one line and does nothing else (src/app.stet, src/concert.stet, src/musician.stet).
 - Counts start on the true bar, and move by themselves only at a barline: by one, by two for a skip, and not at all for a repeat. Nobody slips while playing, or twice between one entrance and the next, whatever the conductor does (src/concert.stet, src/musician.stet).
-- A musician comes in when their own count reaches their cue, never before, and never sits past it. The entrance is recorded with the true bar, and three bars of playing follow (src/concert.stet, src/musician.stet).
+- A musician comes in when their own count reaches their cue, never before, and never sits past it. The entrance is recorded with the true bar, and they play for the rest of that bar and two more (src/concert.stet, src/musician.stet).
 - An entrance is a fault unless it's on the true bar. It's a save just when it's on the true bar, and the nods and glares that the player saw since their last entrance don't cancel out (src/judging.stet).
 - The conductor is held to blame just for an early entrance after more nods than glares in that rest, or a late one after more glares than nods (src/judging.stet). Printing that as "(you nodded)" or "(you glared)" is only tested.
 - The review's lists hold every written entrance once, each under the right heading and in the order of the score (src/judging.stet, src/review.stet). The review follows the last beat, and is of that concert and all of its players (src/app.stet). Printing it is only tested.
-- Five stars means no solos and no missed entrances. More saves or fewer faults never give fewer stars (src/judging.stet, src/review.stet).
+- Five stars means no solos and no missed entrances. More saves or fewer faults never give fewer stars (src/judging.stet, src/review.stet). That compares totals: a solo that you cause can still set up a save.
 - Stopping or starting the metronome leaves the same time in the beat, and a tick that's up to half a beat late doesn't delay the next. A later one is followed by a whole beat, so none is cut to less than half (src/metronome.stet). That a pause or a small terminal stops it, and that beats come when it says, are only tested.
 
 The proofs are about the rules, and stop short of the keys, the timers, the drawing and the writing of the pieces. They say nothing about a call that panics.
 
 ## What's only tested
-- Every concert can be rescued. On generated seeds, each slip leaves the rest of its bar to notice it and then two beats to catch that player alone, and a conductor who only acts on such looks saves every slip. The look is there even if that player's earlier slips went unmended, but one whom you've nodded ahead may come in sooner.
+- Every concert can be rescued. On generated seeds, each slip leaves the rest of its bar to notice it and then two beats to catch that player alone, and a conductor who only acts on such looks saves every slip. That conductor can sweep the whole stage within a beat. The look is there even if that player's earlier slips went unmended, but one whom you've nodded ahead may come in sooner.
 - The stage doesn't lie. Every face, `>` `<` mark, bubble and stand is compared with the rules after each move of generated concerts, in which the conductor makes faces at random. The tally and the critic's notes are compared every other bar, and the gaze's light at every aim.
 - The review's page prints every save, solo and missed entrance once, and counts the rest. At 80 by 24, each can be scrolled to.
 - Each piece keeps its own tempo. The beat follows just the time in which the concert could be conducted, however often it's paused or the terminal shrinks.
-- The keys, the foyer, and the review's wording and layout.
+- Every key has its effect, on any beat. The foyer, the advice on the screen, and the review's wording and layout are tested too.
 
-## What's checked as it runs
-- A player's cues begin at bar 2 or later and are at least two bars apart, and no beat is played after the last. The proofs rely on these, and a piece that broke one would panic.
-- The program can't read or write files, use the network or run other programs (package.stet).
+## What's checked
+- A player's cues begin at bar 2 or later and are at least two bars apart, and no beat is played after the last. The proofs rely on these, which are checked as it runs, so a piece that broke one would panic.
+- The program can't read or write files, use the network or run other programs (package.stet). That's checked when it's built.

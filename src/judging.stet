@@ -98,7 +98,7 @@ pub fn stars(saves: Size, faults: Size) -> Stars {
   if faults == 0 { 5 } else { 1 + 4 * saves / (saves + faults) }
 }
 
-// **Saving an entrance never costs me a star, and a fault never earns me one.**
+// **More saves, or fewer faults, never cost me a star.**
 pub proof fn doing_better_never_scores_worse(
   saves: Size,
   faults: Size,

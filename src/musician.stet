@@ -1,7 +1,7 @@
 // One player, who counts bars, ducks behind a stand, and comes in when the count says so.
 import ./seating { Instrument }
 
-// Every entrance is followed by this many bars of playing.
+// A player plays for this many bars, counting the one in which they come in.
 pub const phrase_bars = 3
 
 // A mistake in counting, and how far the count moves at that barline.

@@ -111,7 +111,7 @@ fn eye_for(aim: Aim, expression: Expression?) -> Text {
   "({" ".repeat(place)}{pupil}{" ".repeat(2 - place)})"
 }
 
-// The latest note is at the top.
+// The latest bar's notes are at the top, in the order of the score.
 fn draw_notes(edit frame: Frame, findings: [Finding]) {
   frame.put(notes_column, podium_row, "The critic is writing...", Style {
     ..palette.muted,
