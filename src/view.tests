@@ -1,4 +1,5 @@
 // A Session runs the view with no terminal.
+import crc
 import random
 import ./concert { Concert }
 import ./erratic
@@ -274,6 +275,33 @@ test "after the review, the next concert is a new one" {
   expect game.screen().contains("S E M I Q U A V E R")
   game.press("\r\r")
   expect game.concert().beat == 0 and game.concert() != first
+}
+
+// A checksum of all that was drawn from the seed.
+fn checksum_of(performance: Concert) -> u32 {
+  var written = ""
+  for player in performance.musicians {
+    part = player.part
+    written.add("{part.instrument.title} {part.cues} {part.slips} {part.duck_offset}\n")
+  }
+
+  crc.crc32(0, written)
+}
+
+fn Game.walk_out(edit self) {
+  @press(" ")
+  @press(escape)
+}
+
+test "a seed gives the run of ordinary concerts that it always has" {
+  var game = Game(App.new(3)), checksums = List<u32>()
+  for choice in ["", down + down, up] {
+    game.press(choice + "\r")
+    checksums.push(checksum_of(game.concert()))
+    game.walk_out()
+  }
+
+  expect checksums == [2789699529, 2854624015, 2724281217]
 }
 
 test "nothing moves during a pause, and the conductor can't use it to catch up" {
