@@ -9,7 +9,7 @@ import ./review { Review }
 import ./seating { Instrument }
 import ./stage { Gesture }
 
-// A concert that's under way.
+// A concert that's under way, or under review.
 pub data Show {
   piece: Piece,
   concert: Concert,
@@ -50,7 +50,7 @@ pub fn Show.express(edit self, expression: Expression) {
   @concert.express(expression)
 }
 
-pub type Scene = foyer | on_stage(Show) | reviewed(Piece, Review)
+pub type Scene = foyer | on_stage(Show) | reviewed(Show, Review)
 
 // `selected` is a position in `Piece.all`.
 pub data App { rng: Rng, scene: Scene = :foyer, selected: Size = 0 }
@@ -62,6 +62,18 @@ pub fn App.begin_concert(edit self) {
   @scene = :on_stage(Show(piece, piece.perform(edit @rng)))
 }
 
+pub fn App.play_again(edit self) {
+  // **It's the same performance, and those that come next are the same too.**
+  claim identical(self, App { ..old self, scene: @scene })
+  claim old @scene is :reviewed(before, _)
+    and @scene is :on_stage(after)
+    and after.piece == before.piece
+    and concert.restarts(before.concert, after.concert)
+
+  :reviewed(given, _) = @scene else panic("only a concert that's been reviewed is played again")
+  @scene = :on_stage(Show(given.piece, given.concert.from_the_top()))
+}
+
 // The review follows the last beat.
 pub fn App.next_beat(edit self) {
   claim if old @scene is :on_stage(before) and before.concert.has_beats_left() {
@@ -70,14 +82,14 @@ pub fn App.next_beat(edit self) {
 
   // **The critic reviews the concert that I gave, and leaves nobody out.**
   claim if old @scene is :on_stage(before) and not before.concert.has_beats_left() {
-    @scene is :reviewed(piece, notice)
-      and piece == before.piece
+    @scene is :reviewed(given, notice)
+      and identical(given, before)
       and accounts_for(notice, before.concert.musicians)
   }
 
   :on_stage(show) = edit @scene else return
   if show.concert.has_beats_left() { return show.concert.next_beat() }
-  @scene = :reviewed(show.piece, Review(judging.findings(show.concert.musicians)))
+  @scene = :reviewed(show, Review(judging.findings(show.concert.musicians)))
 }
 
 // Each written entrance is under its heading, and there's nothing else.

@@ -38,6 +38,24 @@ pub fn Concert.new(last_bar: Int, parts: [Part]) -> Concert {
   Concert { last_bar, musicians: parts.map(part => Musician.new(part)) }
 }
 
+// Returns the same performance as it was before its first beat.
+pub fn Concert.from_the_top(self) -> Concert {
+  claim restarts(self, result)
+
+  Concert.new(@last_bar, @musicians.map(player => player.part))
+}
+
+// All that was written is the same, and nothing that happened is left.
+pub spec fn restarts(before: Concert, after: Concert) -> Bool {
+  after.beat == 0
+    and after.aim == 5
+    and after.last_bar == before.last_bar
+    and after.musicians.size == before.musicians.size
+    and every i, player in after.musicians {
+      identical(player.part, before.musicians[i].part) and musician.is_untouched(player)
+    }
+}
+
 // The true bar.
 pub fn Concert.bar(self) -> Int {
   claim 4 * (result - 1) <= @beat < 4 * result

@@ -14,6 +14,7 @@ const gesture_time = 450ms
 
 const stage_help = "← → look    ↑ nod: count +1    ↓ glare: count -1    space pause    q quit"
 const paused_help = "PAUSED    space carry on    esc walk out    q quit"
+const review_help = "↑ ↓ scroll    r again    enter another concert    q quit"
 
 // This runs again after every key or timer, so the state only changes inside a handler, or by a
 // call that does nothing the second time.
@@ -21,13 +22,7 @@ pub fn show(edit state: App) {
   match edit state.scene {
     :foyer => choose_piece(edit state)
     :on_stage(_) => ui.with_size((columns, rows) => conduct(edit state, columns, rows))
-    :reviewed(piece, notice) => {
-      page(
-        "↑ ↓ scroll    enter another concert    q quit",
-        () => newspaper.show(piece.title, notice),
-      )
-      if ui.is_pressed(:enter) { state.scene = :foyer }
-    }
+    :reviewed(_, _) => read_review(edit state)
   }
 
   if ui.is_pressed(:char('q')) { ui.quit() }
@@ -36,6 +31,13 @@ pub fn show(edit state: App) {
 fn choose_piece(edit state: App) {
   page("↑ ↓ choose    enter begin    q quit", () => { state.selected = foyer.show(state.selected) })
   if ui.is_pressed(:enter) { state.begin_concert() }
+}
+
+fn read_review(edit state: App) {
+  :reviewed(given, notice) = state.scene else panic("only a review is read")
+  page(review_help, () => newspaper.show(given.piece.title, notice))
+  if ui.is_pressed(:enter) { state.scene = :foyer }
+  if ui.is_pressed(:char('r')) { state.play_again() }
 }
 
 fn conduct(edit state: App, columns: Size, rows: Size) {

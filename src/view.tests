@@ -95,7 +95,7 @@ test "each piece is played at its own tempo, and for its own length" {
     game.wait(1ms)
   }
 
-  expect game.state.scene is :reviewed(piece, _) and piece == program.Piece.all[place]
+  expect game.state.scene is :reviewed(given, _) and given.piece == program.Piece.all[place]
   expect game.screen().contains(program.Piece.all[place].title)
 }
 
@@ -302,6 +302,34 @@ test "a seed gives the run of ordinary concerts that it always has" {
   }
 
   expect checksums == [2789699529, 2854624015, 2724281217]
+}
+
+// Goes straight to the review, without running the view on the way.
+fn Game.skip_to_review(edit self) {
+  while @state.scene is :on_stage(_) { @state.next_beat() }
+  _ = @screen()
+}
+
+test "r plays the same concert again, whatever I did to it, and the next one is unchanged" {
+  var game = Game(App.new(3)), without_replay = Game(App.new(3))
+  game.press("\r")
+  first = game.concert()
+  game.press("gdrdnnn")
+  game.skip_to_review()
+  expect game.screen().contains("↑ ↓ scroll    r again    enter another concert    q quit")
+  game.press("r")
+  expect game.concert() == first
+  game.wait(749ms)
+  expect game.concert().beat == 0
+  game.wait(1ms)
+  expect game.concert().beat == 1
+  game.skip_to_review()
+  game.press("\r\r")
+
+  without_replay.press("\r")
+  without_replay.skip_to_review()
+  without_replay.press("\r\r")
+  expect game.concert() == without_replay.concert()
 }
 
 test "nothing moves during a pause, and the conductor can't use it to catch up" {
