@@ -38,7 +38,7 @@ pub fn Show.express(edit self, expression: Expression) {
     and @concert.musicians.size == old @concert.musicians.size
   claim every i, before in old @concert.musicians {
     if (old @concert).has_eye_of(before) {
-      musician.heeds(before, @concert.musicians[i], expression, @concert.bar())
+      musician.heeds(before, @concert.musicians[i], expression, @concert.bar(), @concert.beat)
     } else {
       identical(@concert.musicians[i], before)
     }

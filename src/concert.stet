@@ -109,6 +109,7 @@ pub fn Concert.has_eye_of(self, player: Musician) -> Bool {
 spec fn is_reached(player: Musician, aim: Aim, beat: Size) -> Bool {
   aim <= player.part.instrument.line <= aim + 1
     and not player.part.is_ducking(beat)
+    and not musician.is_hiding(player, beat)
     and player.bars_to_play == 0
     and player.entrances.size < player.part.cues.size
 }
@@ -120,7 +121,9 @@ pub fn Concert.express(edit self, expression: Expression) {
 
   // **Everyone in the gaze who is looking up, by exactly one bar.**
   claim every i, before in old @musicians {
-    if is_reached(before, @aim, @beat) { musician.heeds(before, @musicians[i], expression, @bar()) }
+    if is_reached(before, @aim, @beat) {
+      musician.heeds(before, @musicians[i], expression, @bar(), @beat)
+    }
   }
 
   // **Nobody else.**
@@ -130,6 +133,6 @@ pub fn Concert.express(edit self, expression: Expression) {
 
   bar = @bar()
   for i in 0..@musicians.size {
-    if @has_eye_of(@musicians[i]) { @musicians[i].heed(expression, bar) }
+    if @has_eye_of(@musicians[i]) { @musicians[i].heed(expression, bar, @beat) }
   }
 }

@@ -1,3 +1,6 @@
+import ./judging
+import ./musician { Slip }
+
 // The viola, oboe and trumpet are all in the opening gaze, and the tuba isn't. They duck after 3, 4
 // and 5 beats.
 fn quartet(cue: Int) -> Concert {
@@ -56,4 +59,84 @@ test "counts move on every fourth beat, until the last bar is over" {
   expect concert.has_beats_left()
   concert.wait(1)
   expect not concert.has_beats_left() and concert.bar() == 8
+}
+
+// Waits for this beat of this bar, counting both from one.
+fn Concert.wait_for(edit self, bar: Int, beat: Int) { @wait(4 * bar + beat - 5 - @beat) }
+
+fn Concert.look_at(edit self, aim: Aim) {
+  while @aim != aim {
+    @sweep(if @aim < aim { :right } else { :left })
+  }
+}
+
+fn Concert.verdicts_at_end(edit self) -> List<judging.Verdict> {
+  while @has_beats_left() { @next_beat() }
+  @musicians.map(player => judging.judge(player.part.cues[0], player.entrances.get(0)))
+}
+
+fn slip_at(bar: Int, slip: Slip) -> Map<Int, Slip> { Map.of_pairs([(bar, slip)]) }
+
+test "a keen player is put wrong by the glare that saves a neighbor, and then put right" {
+  // The tuba ducks on the third beat of bar 10.
+  tuba = Part { instrument: :tuba, cues: [20], slips: slip_at(10, :skip), duck_offset: 3 }
+  cello = Part { instrument: :cello, cues: [20], temperament: :keen }
+  var concert = Concert.new(24, [tuba, cello])
+  concert.look_at(9)
+  concert.wait_for(10, 2)
+  expect concert.counts() == [11, 10]
+  concert.express(:glare)
+  expect concert.counts() == [10, 9]
+  concert.wait_for(10, 3)
+  concert.express(:nod)
+  expect concert.counts() == [10, 10]
+  expect concert.verdicts_at_end() == [:saved, :unaided]
+}
+
+test "a keen player sees a face on any beat" {
+  instrument = each(seating.Instrument.viola, :oboe, :trumpet)
+  var concert = Concert.new(8, [Part { instrument, cues: [8], temperament: :keen }])
+  concert.wait(each(0..12))
+  concert.express(:glare)
+  expect concert.counts() == [concert.bar() - 1]
+}
+
+test "a shy player heeds every glare of one beat, hides for four, and rejoins the rhythm" {
+  // These are all the rhythms that have the flute up on the second beat of bar 5.
+  flute = Part { instrument: :flute, cues: [20], duck_offset: each(0, 4, 5, 6), temperament: :shy }
+  var concert = Concert.new(24, [flute])
+  concert.look_at(4)
+  concert.wait_for(5, 2)
+  var never_glared = copy concert
+  concert.express(:glare)
+  expect concert.counts() == [4]
+  concert.express(:glare)
+  expect concert.counts() == [3]
+
+  for count in [3, 3, 4, 4] {
+    concert.next_beat()
+    concert.express(each(Expression.all))
+    expect concert.counts() == [count]
+  }
+
+  never_glared.wait_for(6, 2)
+  for _ in 0..7 {
+    concert.next_beat()
+    never_glared.next_beat()
+    expect concert.has_eye_of(concert.musicians[0])
+      == never_glared.has_eye_of(never_glared.musicians[0])
+  }
+}
+
+test "a nod doesn't scare a shy player, and nor does a glare that they didn't see" {
+  var concert = Concert.new(24, [Part { instrument: :oboe, cues: [20], temperament: :shy }])
+  concert.express(:nod)
+  concert.next_beat()
+  concert.express(:nod)
+  expect concert.counts() == [3]
+  concert.wait_for(2, 3)
+  concert.express(:glare)
+  concert.next_beat()
+  concert.express(:nod)
+  expect concert.counts() == [5]
 }

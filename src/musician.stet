@@ -4,6 +4,9 @@ import ./seating { Instrument }
 // A player plays for this many bars, counting the one in which they come in.
 pub const phrase_bars = 3
 
+// A shy player hides for this many beats after the one in which they saw a glare.
+const hiding_beats = 4
+
 // A mistake in counting, and how far the count moves at that barline.
 pub table Slip | step: Int {
   skip         | 2
@@ -20,6 +23,9 @@ pub table Expression | step: Int {
 pub type Cues = List<Int>
   where every i in 0..it.size { it[i] >= 2 and (i == 0 or it[i] - 2 >= it[i - 1]) }
 
+// Only some players in a gala have one.
+pub type Temperament = keen | shy
+
 // All that's settled about a player before the concert begins.
 pub data Part {
   instrument: Instrument,
@@ -28,16 +34,25 @@ pub data Part {
   slips: Map<Int, Slip> = Map(),
   // How far the player is through their row's rhythm of ducking, on the first beat.
   duck_offset: Size = 0,
+  temperament: Temperament? = none,
 }
 
+pub fn Part.is_keen(self) -> Bool { @temperament is some(:keen) }
+
 pub fn Part.is_ducking(self, beat: Int) -> Bool {
+  // **Keen players never duck.**
+  claim if @temperament is some(:keen) { not result }
+
   // The concert's claims rely on this function, so it's pinned to the three rhythms.
-  claim result == match @instrument.row {
-    :front => (beat + @duck_offset) % 6 >= 3
-    :middle => (beat + @duck_offset) % 7 >= 4
-    :back => (beat + @duck_offset) % 9 >= 5
+  claim if @temperament is not some(:keen) {
+    result == match @instrument.row {
+      :front => (beat + @duck_offset) % 6 >= 3
+      :middle => (beat + @duck_offset) % 7 >= 4
+      :back => (beat + @duck_offset) % 9 >= 5
+    }
   }
 
+  if @is_keen() { return false }
   row = @instrument.row
   (beat + @duck_offset) % (row.beats_up + row.beats_down) >= row.beats_up
 }
@@ -58,7 +73,11 @@ pub type Musician {
   // Whether the player has slipped since their last entrance. Slips are written by the true bar, so
   // the silence of someone who is far out can take in two of them.
   pub readonly has_slipped: Bool = false,
+  // The latest beat on which a glare scared the player.
+  pub readonly scared_on: Size? = none,
 }
+  // **Only the shy ever hide.**
+  claim if @scared_on is not none { @part.temperament is some(:shy) }
   claim @entrances.size <= @part.cues.size
   // **Nobody sits past their cue.**
   claim if @entrances.size < @part.cues.size { @count < @part.cues[@entrances.size] }
@@ -73,6 +92,7 @@ pub spec fn is_untouched(player: Musician) -> Bool {
     and player.bars_to_play == 0
     and player.fresh_slip is none
     and not player.has_slipped
+    and player.scared_on is none
 }
 
 pub fn Musician.next_cue(self) -> Int? { @part.cues.get(@entrances.size) }
@@ -82,9 +102,21 @@ pub fn Musician.is_playing(self) -> Bool { @bars_to_play > 0 }
 // Whether the player is silent, and has an entrance to come.
 pub fn Musician.is_counting(self) -> Bool { not @is_playing() and @next_cue() is not none }
 
+// Whether the player is down on this beat, by their row's rhythm or because they're hiding.
+pub fn Musician.is_behind_stand(self, beat: Int) -> Bool {
+  claim result == (@part.is_ducking(beat) or is_hiding(self, beat))
+
+  @part.is_ducking(beat) or (@scared_on is some(scare) and scare < beat <= scare + hiding_beats)
+}
+
+// **A scare lasts for the four beats after its own.**
+pub spec fn is_hiding(player: Musician, beat: Int) -> Bool {
+  player.scared_on is some(scare) and 1 <= beat - scare <= 4
+}
+
 // Those who are playing, or have finished, have no eyes for the conductor.
 pub fn Musician.is_looking_up(self, beat: Int) -> Bool {
-  @is_counting() and not @part.is_ducking(beat)
+  @is_counting() and not @is_behind_stand(beat)
 }
 
 // **Entering by one's own count.** The player came in if their count reached the cue, and not
@@ -133,18 +165,28 @@ pub spec fn crosses_barline(before: Musician, after: Musician, bar: Int) -> Bool
     and after.bars_to_play
       == (if came_in(before, after) { 3 } else { max(before.bars_to_play - 1, 0) })
     and tallies_nudges(before, after, 0)
+    and after.scared_on == before.scared_on
     and identical(after.part, before.part)
 }
 
-// **What an expression does to a player who sees it.** The count moves by exactly one bar.
-pub spec fn heeds(before: Musician, after: Musician, expression: Expression, bar: Int) -> Bool {
+// **What an expression does to a player who sees it.** The count moves by exactly one bar, whatever
+// their temperament, and a glare scares one who is shy.
+pub spec fn heeds(
+  before: Musician,
+  after: Musician,
+  expression: Expression,
+  bar: Int,
+  beat: Size,
+) -> Bool {
   step = if expression is :nod { 1 } else { -1 }
+  is_scared = expression is :glare and before.part.temperament is some(:shy)
   after.count == before.count + step
     and after.fresh_slip is none
     and after.has_slipped == (not came_in(before, after) and before.has_slipped)
     and enters_by_count(before, after, bar)
     and after.bars_to_play == (if came_in(before, after) { 3 } else { before.bars_to_play })
     and tallies_nudges(before, after, step)
+    and after.scared_on == (if is_scared { some(beat) } else { before.scared_on })
     and identical(after.part, before.part)
 }
 
@@ -158,10 +200,11 @@ pub fn Musician.begin_bar(edit self, bar: Int) {
   @move_count(@fresh_slip?.step else 1, bar)
 }
 
-// Takes an expression to heart, during this true bar.
-pub fn Musician.heed(edit self, expression: Expression, bar: Int) {
-  claim heeds(old self, self, expression, bar)
+// Takes an expression to heart, in this true bar and on this beat of the piece.
+pub fn Musician.heed(edit self, expression: Expression, bar: Int, beat: Size) {
+  claim heeds(old self, self, expression, bar, beat)
 
+  if expression is :glare and @part.temperament is some(:shy) { @scared_on = beat }
   @fresh_slip = none
   @nudges += expression.step
   @move_count(expression.step, bar)

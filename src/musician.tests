@@ -40,14 +40,14 @@ test "nobody slips while playing" {
 test "a player who is held back into the next rest's slip doesn't slip twice in one silence" {
   var player = oboist([6, 16], [(2, :repeat), (10, each(Slip.all))])
   player.begin_bar(2)
-  for _ in 0..6 { player.heed(:glare, 2) }
+  for _ in 0..6 { player.heed(:glare, 2, 4) }
   player.sit_through(3, 10)
   expect player.entrances.is_empty() and player.count == 3 and player.fresh_slip is none
 }
 
 test "nor does one who is hurried out of a rest before its slip" {
   var player = oboist([8, 24], [(5, :repeat), (12, each(Slip.all))])
-  for _ in 0..7 { player.heed(:nod, 1) }
+  for _ in 0..7 { player.heed(:nod, 1, 0) }
   player.sit_through(2, 12)
   expect player.entrance_bars() == [1] and player.count == 18
 }
@@ -61,21 +61,21 @@ test "a player who has come in can slip again in the next rest" {
 test "a nod that completes the count brings the player in at once" {
   var player = oboist([4], [(2, :repeat)])
   player.sit_through(2, 4)
-  player.heed(:nod, 4)
+  player.heed(:nod, 4, 12)
   expect player.is_playing() and player.entrances == [Entrance { bar: 4, nudges: 1 }]
 }
 
 test "each entrance records only the nudges since the one before" {
   var player = oboist([4, 9], [(2, :skip)])
   player.begin_bar(2)
-  player.heed(:glare, 2)
+  player.heed(:glare, 2, 4)
   player.sit_through(3, 9)
   expect player.entrances == [Entrance { bar: 4, nudges: -1 }, Entrance { bar: 9, nudges: 0 }]
 }
 
 test "enough glares take a count below one" {
   var player = oboist([4])
-  for _ in 0..3 { player.heed(:glare, 1) }
+  for _ in 0..3 { player.heed(:glare, 1, 0) }
   expect player.count == -2
 }
 

@@ -142,7 +142,7 @@ fn head(player: Musician, performance: Concert, gesture: Gesture?) -> (Text, Sty
   }
 
   if not player.is_counting() { return ("(-_-)", palette.muted) }
-  ducks_next = player.part.is_ducking(performance.beat + 1)
+  ducks_next = player.is_behind_stand(performance.beat + 1)
   if not player.is_looking_up(performance.beat) {
     return (if ducks_next { "_,,,_" } else { `_\|/_` }, palette.muted)
   }

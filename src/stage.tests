@@ -43,6 +43,26 @@ test "a player gives a beat's warning before ducking, and before coming back" {
   expect flute_on([2, 3, 4, 6, 7], 0) == ["(o_o)", "(._.)", "_,,,_", `_\|/_`, "(o_o)"]
 }
 
+test "a keen player never looks like ducking" {
+  var performance = Concert.new(12, [Part { instrument: :flute, cues: [7], temperament: :keen }])
+  for _ in 0..each(0..7) { performance.next_beat() }
+  expect text_at(draw(performance, none), :flute, 0) == "(o_o)"
+}
+
+test "a shy player warns of hiding, and their hair only stands up if they're coming back" {
+  // By the second of these rhythms, the flute is down on the third beat of bar 6.
+  (duck_offset, last_hidden, next) = each((0, `_\|/_`, ">(o_o)<"), (4, "_,,,_", "_,,,_"))
+  var performance =
+    Concert.new(24, [Part { instrument: :flute, cues: [20], duck_offset, temperament: :shy }])
+  performance.sweep(:left)
+  for _ in 0..17 { performance.next_beat() }
+  performance.express(:glare)
+  for face in [">(._.)<", "_,,,_", "_,,,_", "_,,,_", last_hidden, next] {
+    expect text_at(draw(performance, none), :flute, 0) == face
+    performance.next_beat()
+  }
+}
+
 test "a stand shows the cue, in capitals once it's near" {
   expect flute_on([8, 12, 24], 1) == ["[at  7]", "[AT  7]", "[ end ]"]
 }
