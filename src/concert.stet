@@ -1,6 +1,6 @@
 // A piece as it's played: the true beat, the players, and what the conductor's face does to them.
 // There's no clock here, so the caller says when a beat has passed.
-import ./musician { Expression, Musician, Part }
+import ./musician { Expression, Musician, Part, Slip }
 import ./seating { Aim, Direction }
 
 pub const beats_per_bar = 4
@@ -80,14 +80,40 @@ pub fn Concert.next_beat(edit self) {
   claim if @bar() == old @bar() { identical(@musicians, old @musicians) }
   claim if @bar() != old @bar() {
     every i in 0..@musicians.size {
-      musician.crosses_barline((old @musicians)[i], @musicians[i], @bar())
+      before = (old @musicians)[i]
+      copied = passed_on_to(before, old @musicians, old @bar())
+      musician.crosses_barline(before, @musicians[i], @bar(), copied)
     }
   }
 
   @beat += 1
   if @beat % beats_per_bar != 0 { return }
   bar = bar_of(@beat)
-  for edit player in @musicians { player.begin_bar(bar) }
+
+  // Every copycat looks at their leader before anybody's count moves.
+  copied = @musicians.map(player => slip_to_copy(player, @musicians, bar - 1))
+  for i, edit player in @musicians { player.begin_bar(bar, copied[i]) }
+}
+
+// The slip that this player's leader passes on, at the end of this true bar.
+fn slip_to_copy(player: Musician, musicians: [Musician], bar: Int) -> Slip? {
+  claim result == passed_on_to(player, musicians, bar)
+
+  instrument = try player.part.leader()
+  leader = try musicians.first_where(other => other.part.instrument == instrument)
+  if leader.count == bar { none } else { leader.slip_this_bar }
+}
+
+// **A copycat copies the slip that their leader made a bar ago, unless it's been mended.** Nothing
+// else about the leader's count is copied.
+spec fn passed_on_to(player: Musician, musicians: [Musician], bar: Int) -> Slip? {
+  if player.part.temperament is some(:copycat(instrument))
+      and musicians.find_where(other => other.part.instrument == instrument) is some(seat)
+      and musicians[seat].count != bar {
+    musicians[seat].slip_this_bar
+  } else {
+    none
+  }
 }
 
 pub fn Concert.sweep(edit self, direction: Direction) {

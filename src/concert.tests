@@ -140,3 +140,99 @@ test "a nod doesn't scare a shy player, and nor does a glare that they didn't se
   concert.express(:nod)
   expect concert.counts() == [5]
 }
+
+// The oboe copies the trumpet, and the counts are in that order. Both are up on the first beat of
+// bar 7, and the trumpet is up on the last beat of bar 6.
+fn followers(trumpet_slips: Map<Int, Slip>, oboe_cues: [Int] = [20]) -> Concert {
+  Concert.new(24, [
+    Part { instrument: :oboe, cues: copy oboe_cues, temperament: :copycat(:trumpet) },
+    Part { instrument: :trumpet, cues: [20], slips: trumpet_slips, duck_offset: 4 },
+  ])
+}
+
+fn Concert.express_at_trumpet(edit self, expression: Expression) {
+  @look_at(4)
+  @express(expression)
+}
+
+test "a copycat makes the leader's slip a bar later, and one face saves them both" {
+  (slip, mending, count) = each((Slip.skip, Expression.glare, 8), (Slip.repeat, Expression.nod, 6))
+  var concert = followers(slip_at(6, slip))
+
+  // It makes no difference who comes first in the score.
+  is_leader_first = each(false, true)
+  if is_leader_first {
+    concert = Concert.new(24, concert.musicians.reversed().map(player => player.part))
+  }
+
+  concert.wait_for(6, 4)
+  expect concert.counts() == if is_leader_first { [count - 1, 6] } else { [6, count - 1] }
+  concert.wait_for(7, 1)
+  expect concert.counts() == [count, count]
+  concert.express(mending)
+  expect concert.counts() == [7, 7]
+  expect concert.verdicts_at_end() == [:saved, :saved]
+}
+
+test "a slip that's mended within its bar isn't copied" {
+  var concert = followers(slip_at(6, :skip))
+  concert.wait_for(6, 4)
+  concert.express_at_trumpet(:glare)
+  concert.wait_for(7, 1)
+  expect concert.counts() == [7, 7]
+}
+
+test "a slip is still copied if my faces leave the leader out, on either side" {
+  (expression, times, count) = each((Expression.nod, 1, 9), (Expression.glare, 2, 6))
+  var concert = followers(slip_at(6, :skip))
+  concert.wait_for(6, 4)
+  for _ in 0..times { concert.express_at_trumpet(expression) }
+  concert.wait_for(7, 1)
+  expect concert.counts() == [8, count]
+}
+
+test "a slip that lands the leader on the true bar isn't copied" {
+  var concert = followers(slip_at(6, :skip))
+  concert.express_at_trumpet(:glare)
+  concert.wait_for(7, 1)
+  expect concert.counts() == [7, 7]
+}
+
+test "my nod isn't copied" {
+  var concert = followers(Map())
+  concert.wait_for(6, 4)
+  concert.express_at_trumpet(:nod)
+  expect concert.counts() == [6, 7]
+  concert.wait_for(7, 1)
+  expect concert.counts() == [7, 8]
+}
+
+test "a copycat who is playing or has finished lets the slip go, then and later" {
+  oboe_cues: List<Int> = each([5, 20], [2])
+  var concert = followers(slip_at(6, :skip), oboe_cues)
+  for bar in 7..=24 {
+    concert.wait_for(bar, 1)
+    expect concert.counts() == [bar, bar + 1]
+  }
+}
+
+test "a copycat copies once in a rest, and has no slips of their own" {
+  slips = Map.of_pairs([(2, Slip.skip), (10, Slip.skip)])
+  var concert = Concert.new(24, [
+    Part {
+      instrument: :oboe,
+      cues: [20],
+      slips: slip_at(2, :repeat),
+      temperament: :copycat(:trumpet),
+    },
+    Part { instrument: :trumpet, cues: [5, 20], slips },
+  ])
+  concert.wait_for(12, 1)
+  expect concert.counts() == [13, 14]
+}
+
+test "a leader who skips straight into an entrance is copied too" {
+  var concert = followers(slip_at(19, :skip), [23])
+  concert.wait_for(20, 1)
+  expect concert.musicians[1].is_playing() and concert.counts() == [21, 21]
+}

@@ -24,7 +24,7 @@ pub type Cues = List<Int>
   where every i in 0..it.size { it[i] >= 2 and (i == 0 or it[i] - 2 >= it[i - 1]) }
 
 // Only some players in a gala have one.
-pub type Temperament = keen | shy
+pub type Temperament = keen | shy | copycat(leader: Instrument)
 
 // All that's settled about a player before the concert begins.
 pub data Part {
@@ -38,6 +38,11 @@ pub data Part {
 }
 
 pub fn Part.is_keen(self) -> Bool { @temperament is some(:keen) }
+
+// Whom the player copies, if they're a copycat.
+pub fn Part.leader(self) -> Instrument? {
+  if @temperament is some(:copycat(leader)) { leader } else { none }
+}
 
 pub fn Part.is_ducking(self, beat: Int) -> Bool {
   // **Keen players never duck.**
@@ -70,6 +75,8 @@ pub type Musician {
   pub readonly bars_to_play: Size = 0,
   // The slip that made the present count, if one did.
   pub readonly fresh_slip: Slip? = none,
+  // The slip made at the latest barline, even if the count has been moved since.
+  pub readonly slip_this_bar: Slip? = none,
   // Whether the player has slipped since their last entrance. Slips are written by the true bar, so
   // the silence of someone who is far out can take in two of them.
   pub readonly has_slipped: Bool = false,
@@ -91,6 +98,7 @@ pub spec fn is_untouched(player: Musician) -> Bool {
     and player.nudges == 0
     and player.bars_to_play == 0
     and player.fresh_slip is none
+    and player.slip_this_bar is none
     and not player.has_slipped
     and player.scared_on is none
 }
@@ -146,12 +154,19 @@ spec fn tallies_nudges(before: Musician, after: Musician, added: Int) -> Bool {
 
 // **What a barline does to a player.** The count moves by one, or by two for a skip and not at all
 // for a repeat. A slip needs a player who is silent in the new bar, has an entrance to come, and
-// hasn't miscounted since the last one.
-pub spec fn crosses_barline(before: Musician, after: Musician, bar: Int) -> Bool {
+// hasn't miscounted since the last one. A copycat's only slip is `copied`, and
+// everyone else's are written in their part.
+pub spec fn crosses_barline(before: Musician, after: Musician, bar: Int, copied: Slip?) -> Bool {
   can_slip = before.bars_to_play <= 1
     and before.entrances.size < before.part.cues.size
     and not before.has_slipped
-  slip = if can_slip { before.part.slips.get(bar) } else { none }
+  due = if before.part.temperament is some(:copycat(_)) {
+    copied
+  } else {
+    before.part.slips.get(bar)
+  }
+
+  slip = if can_slip { due } else { none }
   step = match slip {
     some(:skip) => 2
     some(:repeat) => 0
@@ -160,6 +175,7 @@ pub spec fn crosses_barline(before: Musician, after: Musician, bar: Int) -> Bool
 
   after.count == before.count + step
     and after.fresh_slip == slip
+    and after.slip_this_bar == slip
     and after.has_slipped == (not came_in(before, after) and (before.has_slipped or step != 1))
     and enters_by_count(before, after, bar)
     and after.bars_to_play
@@ -182,6 +198,7 @@ pub spec fn heeds(
   is_scared = expression is :glare and before.part.temperament is some(:shy)
   after.count == before.count + step
     and after.fresh_slip is none
+    and after.slip_this_bar == before.slip_this_bar
     and after.has_slipped == (not came_in(before, after) and before.has_slipped)
     and enters_by_count(before, after, bar)
     and after.bars_to_play == (if came_in(before, after) { 3 } else { before.bars_to_play })
@@ -190,12 +207,14 @@ pub spec fn heeds(
     and identical(after.part, before.part)
 }
 
-// Crosses the barline into this true bar.
-pub fn Musician.begin_bar(edit self, bar: Int) {
-  claim crosses_barline(old self, self, bar)
+// Crosses the barline into this true bar. `copied` is the slip that a copycat's leader passes on.
+pub fn Musician.begin_bar(edit self, bar: Int, copied: Slip? = none) {
+  claim crosses_barline(old self, self, bar, copied)
 
   if @bars_to_play > 0 { @bars_to_play -= 1 }
-  @fresh_slip = if @is_counting() and not @has_slipped { @part.slips.get(bar) } else { none }
+  due = if @part.leader() is none { @part.slips.get(bar) } else { copied }
+  @slip_this_bar = if @is_counting() and not @has_slipped { due } else { none }
+  @fresh_slip = @slip_this_bar
   if @fresh_slip is not none { @has_slipped = true }
   @move_count(@fresh_slip?.step else 1, bar)
 }
