@@ -15,6 +15,9 @@ pub const bad = Style { color: :numbered(203), background: dark, bold: true }
 pub const ahead = Style { color: :numbered(16), background: :numbered(209), bold: true }
 pub const behind = Style { color: :numbered(16), background: :numbered(117), bold: true }
 
+// The tag that gives a player's temperament.
+pub const tag = Style { color: :numbered(183), background: dark }
+
 // What the gaze falls on.
 pub const gaze = Color.numbered(237)
 pub const nod = Color.numbered(22)

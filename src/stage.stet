@@ -1,7 +1,7 @@
 // Draws the orchestra, and the conductor's gaze across it.
 import extra/tui { Color, Frame, Style }
 import ./concert { Concert }
-import ./musician { Expression, Musician }
+import ./musician { Expression, Musician, Temperament }
 import ./palette
 import ./seating { Aim, Instrument, Row }
 
@@ -22,7 +22,7 @@ const warning_bars = 3
 // An expression that's still on the conductor's face, and the players who saw it.
 pub data Gesture { expression: Expression, reached: List<Instrument> }
 
-// A player's bubble is above this row, and their stand and name are below it.
+// A player's bubble is above this row, and their stand, name and tag are below it.
 table face_row(row: Row) -> Int {
   :back   => 3
   :middle => 8
@@ -60,6 +60,7 @@ pub fn draw(performance: Concert, gesture: Gesture?) -> Frame {
     draw_player(edit frame, performance, player, gesture, light)
   }
 
+  for row in Row.all { draw_tags(edit frame, performance, row, light) }
   frame
 }
 
@@ -83,11 +84,7 @@ fn draw_player(
 ) {
   instrument = player.part.instrument
   (column, row) = face_cell(instrument)
-  background = if seating.is_in_gaze(instrument.line, performance.aim) {
-    light
-  } else {
-    palette.dark
-  }
+  background = background_of(instrument, performance.aim, light)
 
   figure = [
     above_head(player, performance),
@@ -98,6 +95,39 @@ fn draw_player(
   for i, (text, style) in figure {
     lit = if style.background == palette.dark { Style { ..style, background } } else { style }
     put_centered(edit frame, column, row - 1 + i, text, lit)
+  }
+}
+
+fn background_of(instrument: Instrument, aim: Aim, light: Color) -> Color {
+  if seating.is_in_gaze(instrument.line, aim) { light } else { palette.dark }
+}
+
+fn tag_for(temperament: Temperament) -> Text {
+  match temperament {
+    :keen => "keen"
+    :shy => "shy"
+    :copycat(leader) => "={leader.title}"
+  }
+}
+
+// A leader's name can be wider than a seat. So tags are placed from the middle of the row outward,
+// and one moves further out if it would touch those before it.
+fn draw_tags(edit frame: Frame, performance: Concert, row: Row, light: Color) {
+  seated = performance.musicians.map(player => (player.part.instrument, player.part.temperament))
+  var taken_from = center, taken_to = center
+  for (instrument, temperament) in seated.sorted_by(seat => (face_cell(seat.0).0 - center).abs()) {
+    if instrument.row != row { continue }
+    tag = tag_for(temperament else continue)
+    width = tag.char_count()
+    (column, face) = face_cell(instrument)
+
+    var left = column - width / 2
+    if column < center { left = min(left, taken_from - 1 - width) }
+    if column > center { left = max(left, taken_to + 1) }
+    (taken_from, taken_to) = (min(taken_from, left), max(taken_to, left + width))
+
+    background = background_of(instrument, performance.aim, light)
+    frame.put(left, face + 3, tag, Style { ..palette.tag, background })
   }
 }
 

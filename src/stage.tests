@@ -273,3 +273,48 @@ test "nor does a slip in such a count" {
   for _ in 0..4 { performance.next_beat() }
   expect text_at(draw(performance, none), :viola, -1) == "(-297)"
 }
+
+// Returns the whole word that's under the middle of a player's name.
+fn tag_in(lines: [Str], instrument: Instrument) -> Text {
+  (column, row) = face_cell(instrument)
+  cells = lines[row + 3].replace("·", " ").pad_end(columns)
+  if cells[column] == ' ' { return "" }
+  "{cells[..column].cut_last(' ').1 else ""}{cells[column..].cut(' ').0}"
+}
+
+// Everybody has a temperament here, so the tags are more crowded than in any gala.
+test "each temperament can be read under its player, and covers nobody" (seed: u64, aim: Aim) {
+  var rng = random.new(seed), tags = List<Text>(), parts = List<Part>()
+  for instrument in Instrument.all {
+    near = Instrument.all.filter(
+      other => other != instrument and (other.line - instrument.line).abs() <= 1
+    )
+    leader = rng.choice(near) else panic("everybody has a neighbor")
+    (temperament, tag): (Temperament, Text) = match rng.below(6) {
+      0 => (:keen, "keen")
+      1 => (:shy, "shy")
+      else => (:copycat(leader), "={leader.title}")
+    }
+
+    parts.push(Part { instrument, cues: [7], temperament })
+    tags.push(tag)
+  }
+
+  var tagged = Concert.new(12, parts)
+  var plain = Concert.new(12, Instrument.all.map(instrument => Part { instrument, cues: [7] }))
+  while tagged.aim != aim {
+    direction: seating.Direction = if tagged.aim < aim { :right } else { :left }
+    tagged.sweep(direction)
+    plain.sweep(direction)
+  }
+
+  (with_tags, without) = (draw(tagged, none).text(), draw(plain, none).text())
+  expect Instrument.all.map(instrument => tag_in(with_tags.lines(), instrument)) == tags
+  for row, line in without.lines() {
+    if row is 6 | 11 | 16 {
+      expect line.replace("·", " ").is_blank()
+    } else {
+      expect with_tags.lines()[row] == line
+    }
+  }
+}
