@@ -1,0 +1,111 @@
+// A conductor who presses my keys, at a human's speed. The maestro knows each player's count, cue
+// and way of ducking, but nothing of the slips that are still to come.
+import ./concert { Concert }
+import ./judging
+import ./musician { Expression, Musician }
+import ./review { Review }
+import ./seating { Aim, Direction }
+
+pub const keys_per_beat = 3
+
+// How far ahead the maestro looks for a better moment. This is the longest rhythm of ducking.
+const beats_of_foresight = 9
+
+pub type Key = sweep(Direction) | express(Expression)
+
+// A face that could be made from this aim, after waiting this many beats.
+data Look { aim: Aim, wait: Size, expression: Expression }
+
+// `keys_left` is how many can still be pressed in this beat, counting this one.
+pub fn next_key(performance: Concert, keys_left: Size) -> Key? {
+  // **Slips appear on the first beat of a bar, when the maestro makes no face.**
+  claim if result is some(:express(_)) { performance.beat % 4 != 0 }
+
+  look = try best_look(performance, keys_left)
+  if look.aim < performance.aim { return :sweep(:left) }
+  if look.aim > performance.aim { return :sweep(:right) }
+  if look.wait == 0 { :express(look.expression) } else { none }
+}
+
+// Weighs the good that each look would do against the wait for it. Returns none if none does good.
+fn best_look(performance: Concert, keys_left: Size) -> Look? {
+  var best: Look? = none, best_worth = 0
+  for player in performance.musicians {
+    for look in looks_at(performance, player, keys_left) {
+      worth = relief(performance, look) / (look.wait + 2)
+      if worth > best_worth { (best, best_worth) = (look, worth) }
+    }
+  }
+
+  best
+}
+
+// Returns the looks that would move a lost player toward the true bar, and can be got to in time.
+fn looks_at(performance: Concert, player: Musician, keys_left: Size) -> List<Look> {
+  if player.count == performance.bar() { return [] }
+  expression: Expression = if player.count < performance.bar() { :nod } else { :glare }
+
+  var looks = List<Look>()
+  for aim in seating.aims_at(player.part.instrument.line) {
+    for wait in 0..=beats_of_foresight {
+      is_in_reach = (aim - performance.aim).abs() < keys_left + wait * keys_per_beat
+      is_first_of_bar = (performance.beat + wait) % concert.beats_per_bar == 0
+      look = Look { aim, wait, expression }
+      if is_in_reach and not is_first_of_bar and would_see(performance, player, look) {
+        looks.push(look)
+      }
+    }
+  }
+
+  looks
+}
+
+// This supposes that nobody slips during the wait, and that those who are playing go on.
+fn would_see(performance: Concert, player: Musician, look: Look) -> Bool {
+  beat = performance.beat + look.wait
+  count_then = player.count + concert.bar_of(beat) - performance.bar()
+  seating.is_in_gaze(player.part.instrument.line, look.aim)
+    and player.is_looking_up(beat)
+    and player.next_cue() is some(cue)
+    and count_then < cue
+}
+
+// How much worry a look would take away, less what it would cause the others who see it.
+fn relief(performance: Concert, look: Look) -> Int {
+  bar = performance.bar()
+  performance.musicians.sum(player => {
+    if not would_see(performance, player, look) { return 0 }
+    worry(player, player.count, bar) - worry(player, player.count + look.expression.step, bar)
+  })
+}
+
+// How bad it would be for a player to have this count. It's worse the less time there is to mend
+// it, and half as bad for a keen player, who is easy to catch. So it pays to put a player wrong
+// whose cue is far off, or who is keen, in order to put another right.
+fn worry(player: Musician, count: Int, bar: Int) -> Int {
+  cue = player.next_cue() else return 0
+  bars_left = if count > bar { cue - count } else { cue - bar + 1 }
+  weight = if player.part.is_keen() { 5_000 } else { 10_000 }
+  (count - bar).abs() * if bars_left > 0 { weight / bars_left } else { 100 * weight }
+}
+
+pub fn Key.press(self, edit performance: Concert) {
+  match self {
+    :sweep(direction) => performance.sweep(direction)
+    :express(expression) => performance.express(expression)
+  }
+}
+
+// Has the maestro conduct the whole performance, out of sight.
+pub fn gets_five_stars(take performance: Concert) -> Bool {
+  loop {
+    for pressed in 0..keys_per_beat {
+      if next_key(performance, keys_per_beat - pressed) is some(key) { key.press(edit performance) }
+    }
+
+    if not performance.has_beats_left() { break }
+    performance.next_beat()
+  }
+
+  Review(judging.findings(performance.musicians)).stars() == 5
+}
