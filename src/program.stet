@@ -4,12 +4,13 @@ import ./concert { Concert }
 import ./musician { Part, Slip, phrase_bars }
 import ./seating { Aim, Instrument }
 
-// `cues_each` includes the final chord, in which everybody plays.
+// `cues_each` includes the final chord, in which everybody plays. A gala has at least
+// `gala_slips`, and gives each temperament to `temperaments_each` players.
 pub table Piece | title: Str | tempo: Str | beat: Duration | bars: Int | cues_each: Int
-    | slips: Size {
-  serenade | "Serenade for Eight Worriers"    | "Andante"  | 750ms | 24 | 2 | 7
-  overture | "Overture to a Misunderstanding" | "Moderato" | 650ms | 34 | 3 | 14
-  symphony | "The Uncountable Symphony"       | "Allegro"  | 520ms | 44 | 3 | 26
+    | slips: Size | gala_slips: Size | temperaments_each: Size {
+  serenade | "Serenade for Eight Worriers"    | "Andante"  | 750ms | 24 | 2 | 7  | 6  | 1
+  overture | "Overture to a Misunderstanding" | "Moderato" | 650ms | 34 | 3 | 14 | 12 | 2
+  symphony | "The Uncountable Symphony"       | "Allegro"  | 520ms | 44 | 3 | 26 | 20 | 3
 }
 
 pub fn Piece.instruments(self) -> List<Instrument> {
@@ -27,12 +28,12 @@ const clear_look_beats = 2
 
 pub fn Piece.perform(self, edit rng: Rng) -> Concert {
   var parts = write_parts(self, edit rng)
-  add_slips(edit parts, @slips, edit rng)
+  add_slips(edit parts, @slips, edit rng, fair_bars)
   Concert.new(@bars, parts)
 }
 
 // The players take turns in a random order, spread evenly so that someone is always playing.
-fn write_parts(piece: Piece, edit rng: Rng) -> List<Part> {
+pub fn write_parts(piece: Piece, edit rng: Rng) -> List<Part> {
   var order = piece.instruments()
   rng.shuffle(edit order)
   final_chord = piece.bars - phrase_bars + 1
@@ -56,7 +57,7 @@ fn write_parts(piece: Piece, edit rng: Rng) -> List<Part> {
 
 // The silence before one of a player's cues. `player` is a position in the list of parts.
 // `earliest_entrance` is the bar in which they'd come in after a skip in every rest so far.
-data Rest { player: Size, first_bar: Int, earliest_entrance: Int }
+pub data Rest { player: Size, first_bar: Int, earliest_entrance: Int }
 
 fn rests_in(parts: [Part]) -> List<Rest> {
   var rests = List<Rest>()
@@ -71,13 +72,18 @@ fn rests_in(parts: [Part]) -> List<Rest> {
   rests
 }
 
-// A rest gets one slip at most, and only where the conductor has a fair chance to mend it.
-fn add_slips(edit parts: List<Part>, wanted: Size, edit rng: Rng) {
+// A rest gets one slip at most, in one of the bars that `bars_for` allows.
+pub fn add_slips(
+  edit parts: List<Part>,
+  wanted: Size,
+  edit rng: Rng,
+  bars_for: fn([Part], Rest) -> List<Int>,
+) {
   var rests = rests_in(parts), added = 0
   rng.shuffle(edit rests)
   for rest in rests {
     if added == wanted { return }
-    bar = rng.choice(fair_bars(parts, rest)) else continue
+    bar = rng.choice(bars_for(parts, rest)) else continue
     parts[rest.player].slips[bar] = if rng.chance(0.5) { Slip.skip } else { Slip.repeat }
     added += 1
   }
