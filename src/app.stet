@@ -1,6 +1,7 @@
 // The state of the interface. There are no ports here, so the view says when a beat has passed.
 import random { Rng }
 import ./concert { Concert }
+import ./gala
 import ./judging { Finding }
 import ./metronome { Metronome }
 import ./musician { Expression, Musician }
@@ -13,14 +14,15 @@ import ./stage { Gesture }
 pub data Show {
   piece: Piece,
   concert: Concert,
+  is_gala: Bool,
   metronome: Metronome,
   gesture: Gesture? = none,
   gestures_made: Int = 0,
   is_paused: Bool = false,
 }
 
-pub fn Show.new(piece: Piece, take performance: Concert) -> Show {
-  Show { piece, concert: performance, metronome: Metronome.new(piece.beat) }
+pub fn Show.new(piece: Piece, take performance: Concert, is_gala: Bool = false) -> Show {
+  Show { piece, concert: performance, is_gala, metronome: Metronome.new(piece.beat) }
 }
 
 pub fn Show.express(edit self, expression: Expression) {
@@ -52,14 +54,29 @@ pub fn Show.express(edit self, expression: Expression) {
 
 pub type Scene = foyer | on_stage(Show) | reviewed(Show, Review)
 
-// `selected` is a position in `Piece.all`.
-pub data App { rng: Rng, scene: Scene = :foyer, selected: Size = 0 }
+// `selected` is a position in `Piece.all`. Galas have a generator of their own, so that they leave
+// a seed's run of ordinary concerts as it is.
+pub data App {
+  rng: Rng,
+  gala_rng: Rng,
+  scene: Scene = :foyer,
+  selected: Size = 0,
+  wants_gala: Bool = false,
+}
 
-pub fn App.new(seed: u64) -> App { App { rng: random.new(seed) } }
+pub fn App.new(seed: u64) -> App {
+  App { rng: random.new(seed), gala_rng: random.stream(seed, 1) }
+}
 
 pub fn App.begin_concert(edit self) {
   piece = Piece.all[@selected]
-  @scene = :on_stage(Show(piece, piece.perform(edit @rng)))
+  performance = if @wants_gala {
+    gala.perform(piece, edit @gala_rng)
+  } else {
+    piece.perform(edit @rng)
+  }
+
+  @scene = :on_stage(Show(piece, performance, @wants_gala))
 }
 
 pub fn App.play_again(edit self) {
@@ -68,10 +85,11 @@ pub fn App.play_again(edit self) {
   claim old @scene is :reviewed(before, _)
     and @scene is :on_stage(after)
     and after.piece == before.piece
+    and after.is_gala == before.is_gala
     and concert.restarts(before.concert, after.concert)
 
   :reviewed(given, _) = @scene else panic("only a concert that's been reviewed is played again")
-  @scene = :on_stage(Show(given.piece, given.concert.from_the_top()))
+  @scene = :on_stage(Show(given.piece, given.concert.from_the_top(), given.is_gala))
 }
 
 // The review follows the last beat.

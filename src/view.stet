@@ -12,6 +12,7 @@ import ./stage
 // How long a nod or a glare stays on the conductor's face. Another can be made at any time.
 const gesture_time = 450ms
 
+const foyer_help = "↑ ↓ choose    ← → ordinary or gala    enter begin    q quit"
 const stage_help = "← → look    ↑ nod: count +1    ↓ glare: count -1    space pause    q quit"
 const paused_help = "PAUSED    space carry on    esc walk out    q quit"
 const review_help = "↑ ↓ scroll    r again    enter another concert    q quit"
@@ -29,13 +30,17 @@ pub fn show(edit state: App) {
 }
 
 fn choose_piece(edit state: App) {
-  page("↑ ↓ choose    enter begin    q quit", () => { state.selected = foyer.show(state.selected) })
+  page(foyer_help, () => {
+    state.selected = foyer.show(state.selected, state.wants_gala)
+  })
+
+  if is_pressed(:left, 'a') or is_pressed(:right, 'd') { state.wants_gala = not state.wants_gala }
   if ui.is_pressed(:enter) { state.begin_concert() }
 }
 
 fn read_review(edit state: App) {
   :reviewed(given, notice) = state.scene else panic("only a review is read")
-  page(review_help, () => newspaper.show(given.piece.title, notice))
+  page(review_help, () => newspaper.show(title_of(given), notice))
   if ui.is_pressed(:enter) { state.scene = :foyer }
   if ui.is_pressed(:char('r')) { state.play_again() }
 }
@@ -84,7 +89,7 @@ fn make_faces(edit current: Show) {
 
 fn picture_of(current: Show) -> Frame {
   var picture = stage.draw(current.concert, current.gesture)
-  podium.draw(edit picture, current.piece.title, current.concert, current.gesture?.expression)
+  podium.draw(edit picture, title_of(current), current.concert, current.gesture?.expression)
   (help, style) = if current.is_paused {
     (paused_help, palette.gold)
   } else {
@@ -93,6 +98,10 @@ fn picture_of(current: Show) -> Frame {
 
   stage.put_centered(edit picture, stage.center, stage.rows - 1, help, style)
   picture
+}
+
+fn title_of(current: Show) -> Text {
+  if current.is_gala { "Gala: {current.piece.title}" } else { current.piece.title }
 }
 
 // A column as wide as the stage, in the middle of the screen, with a line of help at the bottom.

@@ -88,7 +88,7 @@ test "the beat keeps time, whatever keys are pressed" {
 test "each piece is played at its own tempo, and for its own length" {
   (place, beat, bars) = each((0, 750ms, 24), (1, 650ms, 34), (2, 520ms, 44))
   var game = Game(App.new(1))
-  game.press(down.repeat(place) + "\r")
+  game.press(down.repeat(place) + each("\r", right + "\r"))
   for beats in 0..4 * bars {
     game.wait(beat - 1ms)
     expect game.concert().beat == beats
@@ -156,7 +156,7 @@ test "those who saw an expression react for a moment" {
 
 test "the screen shows the whole stage as it is now, and nothing covers it" {
   var game = Game(App.new(1))
-  game.press(down.repeat(2) + "\r")
+  game.press(down.repeat(2) + each("\r", right + "\r"))
   for keys in ["", "g", "dd", "n", "aaaaaa", "nnn", "g", " "] {
     game.wait(1300ms)
     game.press(keys)
@@ -295,7 +295,14 @@ fn Game.walk_out(edit self) {
 
 test "a seed gives the run of ordinary concerts that it always has" {
   var game = Game(App.new(3)), checksums = List<u32>()
+  has_galas_between = each(false, true)
   for choice in ["", down + down, up] {
+    if has_galas_between {
+      game.press("d\r")
+      game.walk_out()
+      game.press("a")
+    }
+
     game.press(choice + "\r")
     checksums.push(checksum_of(game.concert()))
     game.walk_out()
@@ -330,6 +337,54 @@ test "r plays the same concert again, whatever I did to it, and the next one is 
   without_replay.skip_to_review()
   without_replay.press("\r\r")
   expect game.concert() == without_replay.concert()
+}
+
+test "any sideways key switches to a gala and back, and a gala's temperaments are explained" {
+  var game = Game(App.new(1))
+  ordinary = game.screen()
+  expect ordinary.contains("(●) Ordinary concert    ( ) Gala") and not ordinary.contains("keen")
+  game.press(each(left, right, "a", "d"))
+  for words in [
+    "( ) Ordinary concert    (●) Gala",
+    "keen  never ducks, and shares a line of sight with someone who does.",
+    "shy  heeds a glare, then hides for four beats. Nods don't scare them.",
+    "=Oboe  is a copycat: makes Oboe's slip a bar later, unless it's mended.",
+    "C O N D U C T I N G",
+    "has ducked, and sees nothing.",
+    "The Uncountable Symphony",
+    "← → ordinary or gala    enter begin    q quit",
+  ] {
+    expect game.screen().contains(words)
+  }
+
+  game.press(each(left, right, "a", "d"))
+  expect game.screen() == ordinary
+}
+
+test "the stage and the review say whether it's a gala, and the foyer keeps my choice" {
+  (place, is_gala) = (each(0, 1, 2), each(false, true))
+  var game = Game(App.new(1))
+  game.press(down.repeat(place) + if is_gala { right } else { "" })
+  foyer_before = game.screen()
+  game.press("\r")
+  first = game.concert()
+  title = "Gala: {program.Piece.all[place].title}"
+  for _ in 0..2 {
+    expect game.concert() == first and game.screen().contains(title) == is_gala
+    for tag in ["keen", "shy", "="] {
+      expect game.screen().count(tag) == if is_gala { place + 1 } else { 0 }
+    }
+
+    game.skip_to_review()
+    expect game.screen().contains(title) == is_gala
+    game.press("r")
+  }
+
+  game.skip_to_review()
+  game.press("\r")
+  expect game.screen() == foyer_before
+  game.press("\r")
+  expect game.concert() != first and game.screen().contains(title) == is_gala
 }
 
 test "nothing moves during a pause, and the conductor can't use it to catch up" {
