@@ -1,6 +1,7 @@
 import random
 import ./app { Show }
 import ./erratic
+import ./gala
 import ./musician { Part, Slip }
 import ./program { Piece }
 
@@ -107,9 +108,21 @@ fn bubble_for(player: Musician, beat: Size) -> Text {
   "({count})"
 }
 
-fn face_for(player: Musician, beat: Size, seen: Expression?) -> Str {
-  ducks_next = player.part.is_ducking(beat + 1)
-  if player.part.is_ducking(beat) {
+// Each beat on which a glare moved a player's count.
+type Glares = Set<(Instrument, Int)>
+
+fn is_down(part: Part, beat: Size, glares: Glares) -> Bool {
+  was_just_glared_at = [1, 2, 3, 4].any(ago => glares.has((part.instrument, beat - ago)))
+  match part.temperament {
+    some(:keen) => false
+    some(:shy) => was_just_glared_at or part.is_ducking(beat)
+    some(:copycat(_)) | none => part.is_ducking(beat)
+  }
+}
+
+fn face_for(player: Musician, beat: Size, seen: Expression?, glares: Glares) -> Str {
+  ducks_next = is_down(player.part, beat + 1, glares)
+  if is_down(player.part, beat, glares) {
     return if ducks_next { "_,,,_" } else { `_\|/_` }
   }
 
@@ -132,7 +145,7 @@ fn moved_by(expression: Expression, performance: Concert) -> List<Instrument> {
 }
 
 // `witnesses` are those whose counts were moved by the expression on the conductor's face.
-fn expect_true_stage(current: Show, witnesses: [Instrument]) {
+fn expect_true_stage(current: Show, witnesses: [Instrument], glares: Glares) {
   performance = current.concert
   text = draw(performance, current.gesture).text()
   lines = text.lines()
@@ -149,7 +162,7 @@ fn expect_true_stage(current: Show, witnesses: [Instrument]) {
       expect face == "(-_-)" and above == ""
     } else {
       seen = if witnesses.has(instrument) { current.gesture?.expression } else { none }
-      bare = face_for(player, performance.beat, seen)
+      bare = face_for(player, performance.beat, seen, glares)
       expect face == if in_reach.has(instrument) { ">{bare}<" } else { "{bare}" }
       expect above == bubble_for(player, performance.beat)
     }
@@ -158,6 +171,13 @@ fn expect_true_stage(current: Show, witnesses: [Instrument]) {
       some(cue) if cue - player.count <= 3 => "[AT {"{cue}".pad_start(2)}]"
       some(cue) => "[at {"{cue}".pad_start(2)}]"
       none => "[ end ]"
+    }
+
+    expect tag_in(lines, instrument) == match player.part.temperament {
+      some(:keen) => "keen"
+      some(:shy) => "shy"
+      some(:copycat(leader)) => "={leader.title}"
+      none => ""
     }
   }
 }
@@ -168,8 +188,18 @@ test "every face, bubble and stand is true, all through an erratic concert" (
 ) {
   set_time_limit(120s)
   var rng = random.new(seed)
-  var current = Show(piece, piece.perform(edit rng)), witnesses = List<Instrument>()
-  for move in erratic.moves(seed, piece.bars) {
+  expect_true_throughout(Show(piece, piece.perform(edit rng)), seed)
+}
+
+test "and so is every tag, all through an erratic gala" (piece: Piece, seed: u64) {
+  set_time_limit(120s)
+  var rng = random.new(seed)
+  expect_true_throughout(Show(piece, gala.perform(piece, edit rng), is_gala: true), seed)
+}
+
+fn expect_true_throughout(take current: Show, seed: u64) {
+  var witnesses = List<Instrument>(), glares: Glares = Set()
+  for move in erratic.moves(seed, current.piece.bars) {
     match move {
       :beat => {
         current.concert.next_beat()
@@ -178,11 +208,36 @@ test "every face, bubble and stand is true, all through an erratic concert" (
       :sweep(direction) => current.concert.sweep(direction)
       :express(expression) => {
         witnesses = moved_by(expression, current.concert)
+        if expression is :glare {
+          glares.extend(witnesses.map(instrument => (instrument, current.concert.beat)))
+        }
+
         current.express(expression)
       }
     }
 
-    expect_true_stage(current, witnesses)
+    expect_true_stage(current, witnesses, glares)
+  }
+}
+
+test "every warning comes true, and nobody ducks or returns without one" (piece: Piece, seed: u64) {
+  var rng = random.new(seed)
+  var performance = gala.perform(piece, edit rng)
+  for move in erratic.moves(seed, piece.bars) {
+    if move is not :beat {
+      erratic.make(edit performance, move)
+      continue
+    }
+
+    before = draw(performance, none).text()
+    performance.next_beat()
+    lines = before.lines()
+    for player in performance.musicians.filter(player => player.is_counting()) {
+      face = text_in(lines, player.part.instrument, 0)
+      is_up = player.is_looking_up(performance.beat)
+      if face is "(o_o)" | ">(o_o)<" | `_\|/_` { expect is_up }
+      if face is "(._.)" | ">(._.)<" | "_,,,_" { expect not is_up }
+    }
   }
 }
 
