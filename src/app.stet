@@ -1,8 +1,9 @@
-// The state of the interface. There are no ports here, so the view says when a beat has passed.
+// The state of the interface. There are no ports here, so the view says when the metronome ticks.
 import random { Rng }
 import ./concert { Concert }
 import ./gala
 import ./judging { Finding }
+import ./maestro { Key, keys_per_beat }
 import ./metronome { Metronome }
 import ./musician { Expression, Musician }
 import ./program { Piece }
@@ -10,19 +11,40 @@ import ./review { Review }
 import ./seating { Instrument }
 import ./stage { Gesture }
 
+pub type Conductor = me | maestro
+
 // A concert that's under way, or under review.
 pub data Show {
   piece: Piece,
   concert: Concert,
   is_gala: Bool,
+  conductor: Conductor,
   metronome: Metronome,
+  // How many turns the maestro has had in this beat. Each is a chance to press one key.
+  turns_taken: Size = 0,
   gesture: Gesture? = none,
   gestures_made: Int = 0,
   is_paused: Bool = false,
 }
 
-pub fn Show.new(piece: Piece, take performance: Concert, is_gala: Bool = false) -> Show {
-  Show { piece, concert: performance, is_gala, metronome: Metronome.new(piece.beat) }
+// For the maestro, the metronome ticks for each turn as well as for the beat. So the keys are
+// spread through the beat, and whatever holds the beat holds them too.
+pub fn Show.new(
+  piece: Piece,
+  take performance: Concert,
+  is_gala: Bool = false,
+  conductor: Conductor = :me,
+) -> Show {
+  period = if conductor is :maestro { piece.beat / (keys_per_beat + 1) } else { piece.beat }
+  Show { piece, concert: performance, is_gala, conductor, metronome: Metronome.new(period) }
+}
+
+// My keys and the maestro's both come here.
+pub fn Show.press(edit self, key: Key) {
+  match key {
+    :sweep(direction) => @concert.sweep(direction)
+    :express(expression) => @express(expression)
+  }
 }
 
 pub fn Show.express(edit self, expression: Expression) {
@@ -79,17 +101,40 @@ pub fn App.begin_concert(edit self) {
   @scene = :on_stage(Show(piece, performance, @wants_gala))
 }
 
-pub fn App.play_again(edit self) {
+pub fn App.play_again(edit self, conductor: Conductor) {
   // **It's the same performance, and those that come next are the same too.**
   claim identical(self, App { ..old self, scene: @scene })
   claim old @scene is :reviewed(before, _)
     and @scene is :on_stage(after)
     and after.piece == before.piece
     and after.is_gala == before.is_gala
+    and after.conductor == conductor
     and concert.restarts(before.concert, after.concert)
 
   :reviewed(given, _) = @scene else panic("only a concert that's been reviewed is played again")
-  @scene = :on_stage(Show(given.piece, given.concert.from_the_top(), given.is_gala))
+  @scene = :on_stage(Show(given.piece, given.concert.from_the_top(), given.is_gala, conductor))
+}
+
+// Gives the maestro a turn if one is due, and otherwise begins the next beat.
+pub fn App.tick(edit self) {
+  // **The maestro gets three turns in a beat, and no more.**
+  claim if old @scene is :on_stage(before) and @scene is :on_stage(after) {
+    if before.conductor is :maestro and before.turns_taken < 3 {
+      after.turns_taken == before.turns_taken + 1 and after.concert.beat == before.concert.beat
+    } else {
+      after.turns_taken == 0 and after.concert.beat == before.concert.beat + 1
+    }
+  }
+
+  :on_stage(show) = edit @scene else panic("the metronome only ticks on stage")
+  if show.conductor is :maestro and show.turns_taken < keys_per_beat {
+    key = maestro.next_key(show.concert, keys_per_beat - show.turns_taken)
+    show.turns_taken += 1
+    if key is some(chosen) { show.press(chosen) }
+  } else {
+    show.turns_taken = 0
+    @next_beat()
+  }
 }
 
 // The review follows the last beat.

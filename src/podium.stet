@@ -46,6 +46,10 @@ pub fn draw(edit frame: Frame, title: Str, performance: Concert, expression: Exp
   draw_notes(edit frame, findings)
 }
 
+pub fn credit_maestro(edit frame: Frame) {
+  frame.put(margin + 4, podium_row, "Conducted by the maestro", palette.gold)
+}
+
 fn draw_tally(edit frame: Frame, findings: [Finding]) {
   saves = findings.count(finding => finding.verdict() is :saved)
   solos = findings.count(finding => finding.verdict() is :early(_) | :late(_))

@@ -14,8 +14,10 @@ const gesture_time = 450ms
 
 const foyer_help = "↑ ↓ choose    ← → ordinary or gala    enter begin    q quit"
 const stage_help = "← → look    ↑ nod: count +1    ↓ glare: count -1    space pause    q quit"
+const watching_help = "Watch and learn    space pause    q quit"
 const paused_help = "PAUSED    space carry on    esc walk out    q quit"
 const review_help = "↑ ↓ scroll    r again    enter another concert    q quit"
+const gala_review_help = "↑ ↓ scroll    r again    m maestro    enter another concert    q quit"
 
 // This runs again after every key or timer, so the state only changes inside a handler, or by a
 // call that does nothing the second time.
@@ -40,9 +42,12 @@ fn choose_piece(edit state: App) {
 
 fn read_review(edit state: App) {
   :reviewed(given, notice) = state.scene else panic("only a review is read")
-  page(review_help, () => newspaper.show(title_of(given), notice))
+  credit = if given.conductor is :maestro { ", conducted by the maestro" } else { "" }
+  help = if given.is_gala { gala_review_help } else { review_help }
+  page(help, () => newspaper.show(title_of(given) + credit, notice))
+  if given.is_gala and ui.is_pressed(:char('m')) { state.play_again(:maestro) }
+  if ui.is_pressed(:char('r')) { state.play_again(:me) }
   if ui.is_pressed(:enter) { state.scene = :foyer }
-  if ui.is_pressed(:char('r')) { state.play_again() }
 }
 
 fn conduct(edit state: App, columns: Size, rows: Size) {
@@ -62,8 +67,9 @@ fn conduct(edit state: App, columns: Size, rows: Size) {
     return
   }
 
-  make_faces(edit current)
-  if has_ticked(edit current.metronome) { state.next_beat() }
+  if current.conductor is :me { make_faces(edit current) }
+  relax_face(edit current)
+  if has_ticked(edit current.metronome) { state.tick() }
 }
 
 // `ui.every` would start the beat afresh after each pause, so that pausing often stopped the piece.
@@ -76,12 +82,14 @@ fn has_ticked(edit metronome: Metronome) -> Bool {
 }
 
 fn make_faces(edit current: Show) {
-  if is_pressed(:left, 'a') { current.concert.sweep(:left) }
-  if is_pressed(:right, 'd') { current.concert.sweep(:right) }
-  if is_pressed(:up, 'n') { current.express(:nod) }
-  if is_pressed(:down, 'g') { current.express(:glare) }
+  if is_pressed(:left, 'a') { current.press(:sweep(:left)) }
+  if is_pressed(:right, 'd') { current.press(:sweep(:right)) }
+  if is_pressed(:up, 'n') { current.press(:express(:nod)) }
+  if is_pressed(:down, 'g') { current.press(:express(:glare)) }
+}
 
-  // The timer is named after the gesture, so that each one gets its full time.
+// The timer is named after the gesture, so that each one gets its full time.
+fn relax_face(edit current: Show) {
   if current.gesture is not none and ui.after("gesture {current.gestures_made}", gesture_time) {
     current.gesture = none
   }
@@ -90,8 +98,11 @@ fn make_faces(edit current: Show) {
 fn picture_of(current: Show) -> Frame {
   var picture = stage.draw(current.concert, current.gesture)
   podium.draw(edit picture, title_of(current), current.concert, current.gesture?.expression)
+  if current.conductor is :maestro { podium.credit_maestro(edit picture) }
   (help, style) = if current.is_paused {
     (paused_help, palette.gold)
+  } else if current.conductor is :maestro {
+    (watching_help, palette.muted)
   } else {
     (stage_help, palette.muted)
   }

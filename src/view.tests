@@ -324,6 +324,9 @@ test "r plays the same concert again, whatever I did to it, and the next one is 
   game.press("gdrdnnn")
   game.skip_to_review()
   expect game.screen().contains("↑ ↓ scroll    r again    enter another concert    q quit")
+  review = game.screen()
+  game.press("m")
+  expect game.screen() == review
   game.press("r")
   expect game.concert() == first
   game.wait(749ms)
@@ -385,6 +388,171 @@ test "the stage and the review say whether it's a gala, and the foyer keeps my c
   expect game.screen() == foyer_before
   game.press("\r")
   expect game.concert() != first and game.screen().contains(title) == is_gala
+}
+
+// Returns a game in which the maestro is about to begin a gala that I've let go by.
+fn watching(seed: u64, place: Size) -> Game {
+  var game = Game(App.new(seed))
+  game.press(down.repeat(place) + right + "\r")
+  game.skip_to_review()
+  game.press("m")
+  game
+}
+
+test "I lose a gala, watch the maestro win it, and get my own review again" {
+  set_time_limit(120s)
+  var game = Game(App.new(6))
+  game.press(down + down + right + "\r")
+  gala = game.concert()
+  game.wait(520ms * 176)
+  mine = game.screen()
+  expect mine.contains("☆") and not mine.contains("conducted by")
+  expect mine.contains("↑ ↓ scroll    r again    m maestro    enter another concert    q quit")
+
+  game.press("m")
+  expect game.concert() == gala and not game.screen().contains("nod")
+  for beat in 0..176 {
+    expect game.concert().beat == beat and game.screen().contains("Conducted by the maestro")
+    game.wait(300ms)
+    game.press("n")
+    if beat is 41 | 102 {
+      game.press(" ")
+      game.wait(5s)
+      expect game.screen().contains("PAUSED") and game.screen().contains("Conducted by the maestro")
+      game.press(" ")
+    }
+
+    game.wait(220ms)
+  }
+
+  expect game.screen().contains("Gala: The Uncountable Symphony, conducted by the maestro  ★★★★★")
+  expect game.screen().contains("r again    m maestro")
+  if each(false, true) {
+    game.press("m")
+    expect game.concert() == gala and game.screen().contains("Conducted by the maestro")
+    game.skip_to_review()
+  }
+
+  game.press("r")
+  expect game.concert() == gala and not game.screen().contains("maestro")
+  game.wait(520ms * 176)
+  expect game.screen() == mine
+}
+
+test "after the maestro, r gives me the podium, and the next gala is unchanged" {
+  var game = watching(1, 0), without_replays = Game(App.new(1))
+  game.skip_to_review()
+  game.press("rd")
+  expect game.concert().aim == 6
+  game.skip_to_review()
+  game.press("\r\r")
+
+  without_replays.press(right + "\r")
+  without_replays.skip_to_review()
+  without_replays.press("\r\r")
+  expect game.concert() == without_replays.concert() and not game.screen().contains("maestro")
+}
+
+// Returns the key that takes the first of these to the second, if one does.
+fn key_between(before: Concert, after: Concert) -> Text? {
+  moves: List<(Text, erratic.Move)> = [
+    ("a", :sweep(:left)),
+    ("d", :sweep(:right)),
+    ("n", :express(:nod)),
+    ("g", :express(:glare)),
+  ]
+  for (key, move) in moves {
+    var moved = copy before
+    erratic.make(edit moved, move)
+    if moved == after { return key }
+  }
+
+  none
+}
+
+test "by pressing the maestro's keys, three a beat at most, I see the same and get five stars" (
+  piece: program.Piece,
+  seed: u64,
+) {
+  set_time_limit(120s)
+  var shown = watching(seed, Int(piece)), mine = watching(seed, Int(piece))
+  mine.skip_to_review()
+  mine.press("r")
+  for beat in 0..4 * piece.bars {
+    for _ in 0..3 {
+      shown.wait(piece.beat / 4)
+      mine.wait(piece.beat / 4)
+      if shown.concert() != mine.concert() {
+        key = key_between(mine.concert(), shown.concert()) else panic("no one key does that")
+        expect beat % 4 != 0 or key is "a" | "d"
+        mine.press(key)
+      }
+
+      // These rows have the orchestra and my face.
+      expect shown.screen()
+          .lines()[..23]
+          .join("\n")
+          .replace("Conducted by the maestro", " ".repeat(24))
+        == mine.screen().lines()[..23].join("\n")
+    }
+
+    shown.wait(piece.beat / 4)
+    mine.wait(piece.beat / 4)
+  }
+
+  expect shown.screen().contains("★★★★★") and mine.screen().contains("★★★★★")
+}
+
+type Meddling = pause | shrink | keys
+
+test "whatever I do meanwhile, the maestro keeps to the time in which I could have conducted" (
+  seed: u64,
+  steps: List<(Delay, Meddling)>,
+) {
+  set_time_limit(120s)
+  var game = watching(seed, 0), undisturbed = watching(seed, 0)
+  for (delay, meddling) in steps.first_items(20) {
+    game.wait(delay.time * 2)
+    undisturbed.wait(delay.time * 2)
+    match meddling {
+      :pause => {
+        game.press("p")
+        game.wait(2s)
+        game.press("p")
+      }
+      :shrink => {
+        game.resize(79, 24)
+        game.wait(2s)
+        game.resize(80, 24)
+      }
+      :keys => game.press("nggaddrm" + up + left)
+    }
+
+    expect game.concert() == undisturbed.concert()
+  }
+}
+
+test "the maestro misses no key when the machine stalls, and still wins" {
+  var game = watching(2, 0), ticks = 0
+  while game.state.scene is :on_stage(_) {
+    game.session.advance(3s)
+    _ = game.screen()
+    ticks += 1
+  }
+
+  expect ticks == 4 * 96 and game.screen().contains("★★★★★")
+}
+
+test "I can walk out on the maestro, or quit" {
+  var game = watching(1, 0)
+  game.wait(10s)
+  if each(false, true) {
+    game.walk_out()
+    expect game.screen().contains("(●) Gala")
+  }
+
+  game.press("q")
+  expect game.session.has_quit()
 }
 
 test "nothing moves during a pause, and the conductor can't use it to catch up" {
@@ -497,9 +665,9 @@ test "q quits from every scene" {
 type Move = key(u8) | beats(u8) | resize(u8, u8)
 
 test "any keys can be pressed at any time, on a screen of any size" (seed: u64, moves: List<Move>) {
-  keys: List<Text> = [up, down, left, right, " ", "\r", escape, "\t"]
+  keys: List<Text> = [up, down, left, right, " ", "\r", escape, "\t", "r", "m"]
   var game = Game(App.new(seed))
-  game.press("\r")
+  game.press(each("\r", right + "\r"))
   for move in moves.first_items(30) {
     match move {
       :key(choice) => game.session.send_keys(keys[choice % keys.size])
