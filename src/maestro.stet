@@ -21,14 +21,39 @@ pub fn next_key(performance: Concert, keys_left: Size) -> Key? {
   // **Slips appear on the first beat of a bar, when the maestro makes no face.**
   claim if result is some(:express(_)) { performance.beat % 4 != 0 }
 
+  // **Every face is for somebody who sees it, and whose count is already out the other way.**
+  claim if result is some(:express(expression)) {
+    any player in performance.musicians {
+      performance.has_eye_of(player) and needs(player, expression, performance.bar())
+    }
+  }
+
   look = try best_look(performance, keys_left)
   if look.aim < performance.aim { return :sweep(:left) }
   if look.aim > performance.aim { return :sweep(:right) }
   if look.wait == 0 { :express(look.expression) } else { none }
 }
 
+spec fn needs(player: Musician, expression: Expression, bar: Int) -> Bool {
+  if expression is :nod { player.count < bar } else { player.count > bar }
+}
+
+// The look is at this player, who needs it, and isn't on a bar's first beat. If it's
+// to be made now, they're looking up.
+spec fn is_meant_for(look: Look, player: Musician, performance: Concert) -> Bool {
+  beat = performance.beat + look.wait
+  beat % 4 != 0
+    and needs(player, look.expression, performance.beat / 4 + 1)
+    and player.part.instrument.line - look.aim is 0 | 1
+    and (look.wait > 0 or player.is_looking_up(performance.beat))
+}
+
 // Weighs the good that each look would do against the wait for it. Returns none if none does good.
 fn best_look(performance: Concert, keys_left: Size) -> Look? {
+  claim if result is some(look) {
+    any player in performance.musicians { is_meant_for(look, player, performance) }
+  }
+
   var best: Look? = none, best_worth = 0
   for player in performance.musicians {
     for look in looks_at(performance, player, keys_left) {
@@ -42,6 +67,8 @@ fn best_look(performance: Concert, keys_left: Size) -> Look? {
 
 // Returns the looks that would move a lost player toward the true bar, and can be got to in time.
 fn looks_at(performance: Concert, player: Musician, keys_left: Size) -> List<Look> {
+  claim every look in result { is_meant_for(look, player, performance) }
+
   if player.count == performance.bar() { return [] }
   expression: Expression = if player.count < performance.bar() { :nod } else { :glare }
 
