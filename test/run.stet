@@ -35,6 +35,14 @@ fn main() {
   terminal.add("g".bytes)
   wait_for(terminal, edit screen, "▀▀█▄▄ ▄▄█▀▀")
   wait_for(terminal, edit screen, "○ ○ ● ○")
+
+  // Walk out, and open the largest gala.
+  terminal.add(" ".bytes)
+  wait_for(terminal, edit screen, "PAUSED")
+  terminal.add("\x1b".bytes)
+  wait_for(terminal, edit screen, "The baton is lost")
+  terminal.add("\x1b[B\x1b[Bd\r".bytes)
+  wait_for(terminal, edit screen, "Gala: The Uncountable Symphony")
   terminal.add("q".bytes)
 
   // Read to the end, since it can't end while the terminal's buffer is full.
