@@ -14,6 +14,8 @@ It needs a UTF-8 terminal of at least 80 by 24. There are three pieces, of about
 | ↑ or `n` | Nods, which advances counts by one bar |
 | ↓ or `g` | Glares, which holds counts back by one bar |
 | Space or `p` | Pauses. Esc then walks out to the foyer |
+| `r` | On a review, plays the same performance again |
+| `m` | On a gala's review, has the maestro conduct it while you watch |
 | `q` | Quits |
 
 | On the stage | What it means |
@@ -27,25 +29,42 @@ It needs a UTF-8 terminal of at least 80 by 24. There are three pieces, of about
 | `(-o-)` | Playing, and past helping |
 | `(-_-)` | Has no entrance left |
 
+## Galas
+In the foyer, ← and → (or `a` and `d`) switch between an ordinary concert and a gala. In a gala some players have a temperament, and waiting for a clear look isn't always enough: you may have to put one player wrong to put another right. Every gala can be won, and the maestro will show you how.
+
+| Under a name | What it means |
+|-|-|
+| `keen` | Never ducks, and shares a line of sight with someone who does |
+| `shy` | Heeds a glare, and then hides for the next four beats. Nods don't scare them |
+| `=Oboe` | A copycat, who makes the Oboe's slip at the next barline, unless the Oboe is on the true bar by then |
+
 ## What's proved
-- A nod or a glare moves the count of everyone who is looking up within the gaze by exactly one bar. It changes nobody else, and doesn't move the piece. Each row ducks to its own rhythm, and a sweep moves the gaze by one line and does nothing else (src/app.stet, src/concert.stet, src/musician.stet).
+- A nod or a glare moves the count of everyone who is looking up within the gaze by exactly one bar, whatever their temperament. It changes nobody else, and doesn't move the piece. Each row ducks to its own rhythm, and a sweep moves the gaze by one line and does nothing else (src/app.stet, src/concert.stet, src/musician.stet).
+- A keen player never ducks. A shy one hides for the four beats after the one in which they saw a glare, while their row's rhythm runs on, and nothing else makes anybody hide (src/concert.stet, src/musician.stet).
+- A copycat's only slip is the one that their leader made at the barline before. They make it just when the leader's count was off the true bar at the end of that bar, and they can slip (src/concert.stet, src/musician.stet).
 - Counts start on the true bar, and move by themselves only at a barline: by one, by two for a skip, and not at all for a repeat. Nobody slips while playing, or twice between one entrance and the next, whatever the conductor does (src/concert.stet, src/musician.stet).
 - A musician comes in when their own count reaches their cue, never before, and never sits past it. The entrance is recorded with the true bar, and they play for the rest of that bar and two more (src/concert.stet, src/musician.stet).
 - An entrance is a fault unless it's on the true bar. It's a save just when it's on the true bar, and the nods and glares that the player saw since their last entrance don't cancel out (src/judging.stet).
 - The conductor is held to blame just for an early entrance after more nods than glares in that rest, or a late one after more glares than nods (src/judging.stet). Printing that as "(you nodded)" or "(you glared)" is only tested.
 - The review's lists hold every written entrance once, each under the right heading and in the order of the score (src/judging.stet, src/review.stet). The review follows the last beat, and is of that concert and all of its players (src/app.stet). Printing it is only tested.
 - Five stars means no solos and no missed entrances. More saves or fewer faults never give fewer stars (src/judging.stet, src/review.stet). That compares totals: a solo that you cause can still set up a save.
+- A replay starts from the top with the same cues, written slips, ducking and temperaments, and leaves the performances to come as they were (src/app.stet, src/concert.stet).
+- The maestro gets three turns in a beat, and chooses no face on the first beat of a bar, which is when slips appear. Each face that's chosen reaches somebody whose count is already out, and is the one that they need (src/app.stet, src/maestro.stet). That a turn is at most one key is only tested.
 - Stopping or starting the metronome leaves the same time in the beat, and a tick that's up to half a beat late doesn't delay the next. A later one is followed by a whole beat, so none is cut to less than half (src/metronome.stet). That a pause or a small terminal stops it, and that beats come when it says, are only tested.
 
 The proofs are about the rules, and stop short of the keys, the timers, the drawing and the writing of the pieces. They say nothing about a call that panics.
 
 ## What's only tested
-- Every concert can be rescued. On generated seeds, each slip leaves the rest of its bar to notice it and then two beats to catch that player alone, and a conductor who only acts on such looks saves every slip. That conductor can sweep the whole stage within a beat. The look is there even if that player's earlier slips went unmended, but one whom you've nodded ahead may come in sooner.
-- The stage doesn't lie. Every face, `>` `<` mark, bubble and stand is compared with the rules after each move of generated concerts, in which the conductor makes faces at random. The tally and the critic's notes are compared every other bar, and the gaze's light at every aim.
+- Every ordinary concert can be rescued. On generated seeds, each slip leaves the rest of its bar to notice it and then two beats to catch that player alone, and a conductor who only acts on such looks saves every slip. That conductor can sweep the whole stage within a beat. The look is there even if that player's earlier slips went unmended, but one whom you've nodded ahead may come in sooner.
+- On generated seeds, a gala has its share of each temperament, seated by the rules, and a slip that can only be mended by also reaching a keen player whose count is right.
+- The maestro whom you watch gets five stars, and so does a player who presses the same keys at the same times, three a beat at most. Until the beat after a slip, the maestro's faces are the same as if it weren't written. Your keys, pauses, a small terminal and stalls don't change how it goes.
+- A seed's ordinary concerts are the same as before there were galas, which is tested on three concerts of one seed.
+- The stage doesn't lie. Every face, `>` `<` mark, bubble, stand and temperament is compared with the rules after each move of generated concerts and galas, in which the conductor makes faces at random. In those galas, each warning of ducking or returning is compared with the next beat, for players who are still counting then. The tally and the critic's notes are compared every other bar, and the gaze's light at every aim.
 - The review's page prints every save, solo and missed entrance once, and counts the rest. At 80 by 24, each can be scrolled to.
 - Each piece keeps its own tempo. The beat follows just the time in which the concert could be conducted, however often it's paused or the terminal shrinks.
 - Every key has its effect, on any beat. The foyer, the advice on the screen, and the review's wording and layout are tested too.
 
 ## What's checked
+- Every gala can be won. Before one opens, the maestro conducts it out of sight by the real rules, and it's drawn afresh unless that gets five stars. It's also played with no conductor, to count its slips and find a copied one. It's proved that no gala is written without passing both checks (src/gala.stet), but not that the search ends. Over 20,000 seeds of each piece, the longest search took 3 ms.
 - A player's cues begin at bar 2 or later and are at least two bars apart, and no beat is played after the last. The proofs rely on these, which are checked as it runs, so a piece that broke one would panic.
 - The program can't read or write files, use the network or run other programs (package.stet). That's checked when it's built.
