@@ -57,7 +57,7 @@ The proofs are about the rules, and stop short of the keys, the timers, the draw
 ## What's only tested
 - Every ordinary concert can be rescued. On generated seeds, each slip leaves the rest of its bar to notice it and then two beats to catch that player alone, and a conductor who only acts on such looks saves every slip. That conductor can sweep the whole stage within a beat. The look is there even if that player's earlier slips went unmended, but one whom you've nodded ahead may come in sooner.
 - On generated seeds, a gala has its share of each temperament, seated by the rules, and a slip that can only be mended by also reaching a keen player whose count is right.
-- The maestro whom you watch gets five stars, and so does a player who presses the same keys at the same times, three a beat at most. Until the beat after a slip, the maestro's faces are the same as if it weren't written. Your keys, pauses, a small terminal and stalls don't change how it goes.
+- The maestro whom you watch conducts as in the rehearsal (see below) and gets five stars, and so does a player who presses the same keys at the same times, three a beat at most. Until the beat after a slip, the maestro's faces are the same as if it weren't written. Your keys, pauses, a small terminal and stalls don't change how it goes.
 - A seed's ordinary concerts are the same as before there were galas, which is tested on three concerts of one seed.
 - The stage doesn't lie. Every face, `>` `<` mark, bubble, stand and temperament is compared with the rules after each move of generated concerts and galas, in which the conductor makes faces at random. In those galas, each warning of ducking or returning is compared with the next beat, for players who are still counting then. The tally and the critic's notes are compared every other bar, and the gaze's light at every aim.
 - The review's page prints every save, solo and missed entrance once, and counts the rest. At 80 by 24, each can be scrolled to.

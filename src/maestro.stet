@@ -123,16 +123,18 @@ pub fn Key.press(self, edit performance: Concert) {
   }
 }
 
-// Has the maestro conduct the whole performance, out of sight.
-pub fn gets_five_stars(take performance: Concert) -> Bool {
+// Has the maestro conduct the whole performance, out of sight, and returns it as it ends.
+pub fn rehearse(take performance: Concert) -> Concert {
   loop {
     for pressed in 0..keys_per_beat {
       if next_key(performance, keys_per_beat - pressed) is some(key) { key.press(edit performance) }
     }
 
-    if not performance.has_beats_left() { break }
+    if not performance.has_beats_left() { return performance }
     performance.next_beat()
   }
+}
 
-  Review(judging.findings(performance.musicians)).stars() == 5
+pub fn gets_five_stars(take performance: Concert) -> Bool {
+  Review(judging.findings(rehearse(performance).musicians)).stars() == 5
 }
