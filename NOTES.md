@@ -1,7 +1,7 @@
 # Notes
 
 ## Open questions
-None.
+- Should I be able to sweep when I'm counted back in, after a pause or a small terminal? For now I can't: pausing would then carry my gaze across the stage in no time, against rule 8. I can sweep in the opening count-in, even one that a pause has started again, since the piece hasn't begun.
 
 ## Rules that must always hold
 1. A nod or a glare reaches everyone who is looking up within my gaze, whatever their temperament, and nobody else.
@@ -13,6 +13,8 @@ None.
 7. Every ordinary concert can be rescued. Each slip leaves me a clear look at that player alone, before it's too late, unless my own nods or glares have put their count further out.
 8. Pausing wins me no time to conduct, however often I do it.
 9. Every gala can be won. The maestro gets five stars under my rules, with at most three keys a beat, and makes no face about a slip before the beat after it appears.
+10. Nobody's count moves during a count-in, and nobody slips, ducks or comes in.
+11. If I make no sweep or face, a concert gets the review that it would without count-ins.
 
 ## Other rules
 - A bar has four beats. A player who comes in plays for the rest of that bar and two more, and every piece ends on a chord for everybody.
@@ -29,9 +31,16 @@ None.
 - An early or late entrance is a solo. One that hasn't been made when the last bar ends is listed as never having come in.
 - Mending my own mistake counts as a save. "(you nodded)" and "(you glared)" look only at the rest before that entrance.
 - Five stars means no solos and no missed entrances. Otherwise, one to four follow the share of saves among saves and faults.
-- A pause leaves the stage in view. Nothing can be conducted during it, and the concert waits while the terminal is too small. The beat then carries on from where it stopped.
+- A pause leaves the stage in view. Nothing can be conducted during it, and the concert waits while the terminal is too small. After a count-in, the beat then carries on from where it stopped.
 - Ctrl-Z stops the beat until the program is resumed. If the machine stalls, no beat is skipped: a delay of up to half a beat is made up, and a longer one puts the rest of the piece back.
 - Nothing is saved between runs.
+
+### Count-ins
+- A count-in is four beats at the piece's tempo, shown as 4, 3, 2, 1, in a box that covers nothing else. The help line offers just the keys that work.
+- Every concert opens with one, whether I began it by enter, `r` or `m`. The players are shown as they'll be on the first beat, and bar 1 then gets all four of its beats.
+- There's another whenever the concert is about to carry on, after a pause or a terminal that was too small. Either of those during a count-in starts it again from 4, and no number shows meanwhile.
+- Nods and glares do nothing during a count-in, and aren't kept. Sweeps work only in the opening one, and only if I'm conducting. The maestro presses no key during one.
+- Ctrl-Z and stalls treat its beats like any others, and neither begins a count-in or starts one again. A stall of up to half a beat is made up between its numbers, even for the maestro.
 
 ### Galas
 - In the foyer, either of ← and → switches to the other kind of concert. It starts on ordinary, and keeps my choice.
