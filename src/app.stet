@@ -1,6 +1,7 @@
 // The state of the interface. There are no ports here, so the view says when the metronome ticks.
 import random { Rng }
 import ./concert { Concert }
+import ./count_in { CountIn }
 import ./gala
 import ./judging { Finding }
 import ./maestro { Key, keys_per_beat }
@@ -20,6 +21,8 @@ pub data Show {
   is_gala: Bool,
   conductor: Conductor,
   metronome: Metronome,
+  // The piece waits until this is over.
+  count_in: CountIn?,
   // How many turns the maestro has had in this beat. Each is a chance to press one key.
   turns_taken: Size = 0,
   gesture: Gesture? = none,
@@ -36,14 +39,38 @@ pub fn Show.new(
   conductor: Conductor = :me,
 ) -> Show {
   period = if conductor is :maestro { piece.beat / (keys_per_beat + 1) } else { piece.beat }
-  Show { piece, concert: performance, is_gala, conductor, metronome: Metronome.new(period) }
+  Show {
+    piece,
+    concert: performance,
+    is_gala,
+    conductor,
+    metronome: Metronome.new(period),
+    count_in: CountIn(piece.beat),
+  }
+}
+
+// The metronome that gives the next tick.
+pub fn Show.timekeeper(self) -> edit Metronome {
+  if edit @count_in is some(counting) { counting.metronome } else { @metronome }
+}
+
+// Passes a beat of the count-in. After the last, the piece's own metronome starts.
+fn Show.count_down(edit self, now: Duration) {
+  edit counting = @count_in else panic("there's no count-in")
+  if counting.number > 1 {
+    counting.number -= 1
+    counting.metronome.tick(now)
+  } else {
+    @metronome.set_running(true, now)
+    @count_in = none
+  }
 }
 
 // My keys and the maestro's both come here.
 pub fn Show.press(edit self, key: Key) {
   match key {
     :sweep(direction) => @concert.sweep(direction)
-    :express(expression) => @express(expression)
+    :express(expression) => if @count_in is none { @express(expression) }
   }
 }
 
@@ -115,11 +142,13 @@ pub fn App.play_again(edit self, conductor: Conductor) {
   @scene = :on_stage(Show(given.piece, given.concert.from_the_top(), given.is_gala, conductor))
 }
 
-// Gives the maestro a turn if one is due, and otherwise begins the next beat.
-pub fn App.tick(edit self) {
+// Counts in, or else gives the maestro a turn if one is due, or else begins the next beat.
+pub fn App.tick(edit self, now: Duration) {
   // **The maestro gets three turns in a beat, and no more.**
   claim if old @scene is :on_stage(before) and @scene is :on_stage(after) {
-    if before.conductor is :maestro and before.turns_taken < 3 {
+    if before.count_in is not none {
+      after.turns_taken == before.turns_taken and after.concert.beat == before.concert.beat
+    } else if before.conductor is :maestro and before.turns_taken < 3 {
       after.turns_taken == before.turns_taken + 1 and after.concert.beat == before.concert.beat
     } else {
       after.turns_taken == 0 and after.concert.beat == before.concert.beat + 1
@@ -127,6 +156,9 @@ pub fn App.tick(edit self) {
   }
 
   :on_stage(show) = edit @scene else panic("the metronome only ticks on stage")
+  if show.count_in is not none { return show.count_down(now) }
+
+  show.metronome.tick(now)
   if show.conductor is :maestro and show.turns_taken < keys_per_beat {
     key = maestro.next_key(show.concert, keys_per_beat - show.turns_taken)
     show.turns_taken += 1

@@ -1,12 +1,18 @@
+fn App.tick_to_review(edit self) {
+  :on_stage(show) = edit @scene else panic("no concert is under way")
+  show.timekeeper().set_running(true, 0s)
+  while @scene is :on_stage(_) { @tick(0s) }
+}
+
 // A gala is only known to be winnable from its rehearsal, so the two mustn't differ by a key.
 test "the maestro whom I watch conducts just as in rehearsal" (piece: Piece, seed: u64) {
   var state = App { ..App.new(seed), selected: Int(piece), wants_gala: true }
   state.begin_concert()
-  while state.scene is :on_stage(_) { state.tick() }
+  state.tick_to_review()
   state.play_again(:maestro)
 
   :on_stage(opening) = copy state.scene else panic("the maestro didn't begin")
-  while state.scene is :on_stage(_) { state.tick() }
+  state.tick_to_review()
   :reviewed(given, notice) = state.scene else panic("there's no review")
   expect given.concert == maestro.rehearse(opening.concert) and notice.stars() == 5
 }

@@ -47,11 +47,11 @@ test "a whole concert is played from the foyer to the review, and the seed decid
   expect Stdout.out.contains("Oboe, 1 bar early for bar 14")
 }
 
-// Returns all that's drawn in the first ten seconds of a Serenade.
+// Returns all that's drawn in a Serenade's count-in and first ten seconds.
 fn opening() -> List<u8> {
   Stdout.out = []
   Stdin.after(1s, "\r")
-  Stdin.after(11s, "q")
+  Stdin.after(14s, "q")
   expect main() == 0
   Stdout.out
 }
@@ -75,14 +75,14 @@ test "a concert that's paused twice a second still ends on time" {
   Env.arguments = ["--seed", "3"]
   Stdin.after(1s, "\r")
 
-  // These pauses add 1.4 s to the Serenade's 72.
+  // These pauses add 1.4 s to the count-in's 3 and the Serenade's 72.
   for i in 0..140 {
-    Stdin.after(1500ms + 500ms * i, " ")
-    Stdin.after(1510ms + 500ms * i, " ")
+    Stdin.after(4500ms + 500ms * i, " ")
+    Stdin.after(4510ms + 500ms * i, " ")
   }
 
   is_over = each(false, true)
-  Stdin.after(if is_over { 74500ms } else { 74300ms }, "q")
+  Stdin.after(if is_over { 77500ms } else { 77300ms }, "q")
   expect main() == 0
   expect Stdout.out.contains("S E M I Q U A V E R") == is_over
 }

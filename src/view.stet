@@ -56,7 +56,7 @@ fn conduct(edit state: App, columns: Size, rows: Size) {
   // Nobody can be conducted from off the screen, so the concert waits.
   fits = columns >= stage.columns and rows >= stage.rows
   if fits and is_pressed(:char(' '), 'p') { current.is_paused = not current.is_paused }
-  current.metronome.set_running(fits and not current.is_paused, ui.elapsed())
+  current.timekeeper().set_running(fits and not current.is_paused, ui.elapsed())
   if not fits {
     return ui.text("The orchestra is waiting for a terminal of {stage.columns} by {stage.rows}.")
   }
@@ -69,16 +69,14 @@ fn conduct(edit state: App, columns: Size, rows: Size) {
 
   if current.conductor is :me { make_faces(edit current) }
   relax_face(edit current)
-  if has_ticked(edit current.metronome) { state.tick() }
+  if is_due(current.timekeeper()) { state.tick(ui.elapsed()) }
 }
 
 // `ui.every` would start the beat afresh after each pause, so that pausing often stopped the piece.
 // This timer is named after the time that it's set, so that each setting is a new one.
-fn has_ticked(edit metronome: Metronome) -> Bool {
-  since = metronome.since else panic("the metronome runs whenever I can conduct")
-  is_due = ui.after("beat {since.micros()}", metronome.left)
-  if is_due { metronome.tick(ui.elapsed()) }
-  is_due
+fn is_due(metronome: Metronome) -> Bool {
+  since = metronome.since else panic("a metronome runs unless the concert is held")
+  ui.after("beat {since.micros()}", metronome.left)
 }
 
 fn make_faces(edit current: Show) {

@@ -60,8 +60,29 @@ fn duet() -> Game {
   game_of(Concert.new(6, [oboe, trumpet]))
 }
 
+// Its opening count-in has just ended.
 fn game_of(take performance: Concert) -> Game {
-  Game(App { ..App.new(1), scene: :on_stage(Show(:serenade, performance)) })
+  var game = Game(App { ..App.new(1), scene: :on_stage(Show(:serenade, performance)) })
+  game.sit_through_count_in()
+  game
+}
+
+// Expects 4, 3, 2 and 1 for a beat each, and that the concert doesn't move meanwhile.
+fn Game.sit_through_count_in(edit self, beat: Duration = 750ms) {
+  before = @concert()
+  for number in [4, 3, 2, 1] {
+    expect @number_shown() == number
+    @wait(beat - 1ms)
+    expect @number_shown() == number and @concert() == before
+    @wait(1ms)
+  }
+
+  expect @number_shown() is none
+}
+
+fn Game.number_shown(self) -> Int? {
+  :on_stage(current) = @state.scene else panic("no concert is under way")
+  current.count_in?.number
 }
 
 test "the arrows and the letters both sweep, nod and glare" {
@@ -89,6 +110,7 @@ test "each piece is played at its own tempo, and for its own length" {
   (place, beat, bars) = each((0, 750ms, 24), (1, 650ms, 34), (2, 520ms, 44))
   var game = Game(App.new(1))
   game.press(down.repeat(place) + each("\r", right + "\r"))
+  game.sit_through_count_in(beat)
   for beats in 0..4 * bars {
     game.wait(beat - 1ms)
     expect game.concert().beat == beats
@@ -157,6 +179,7 @@ test "those who saw an expression react for a moment" {
 test "the screen shows the whole stage as it is now, and nothing covers it" {
   var game = Game(App.new(1))
   game.press(down.repeat(2) + each("\r", right + "\r"))
+  game.sit_through_count_in(520ms)
   for keys in ["", "g", "dd", "n", "aaaaaa", "nnn", "g", " "] {
     game.wait(1300ms)
     game.press(keys)
@@ -321,6 +344,7 @@ test "r plays the same concert again, whatever I did to it, and the next one is 
   var game = Game(App.new(3)), without_replay = Game(App.new(3))
   game.press("\r")
   first = game.concert()
+  game.sit_through_count_in()
   game.press("gdrdnnn")
   game.skip_to_review()
   expect game.screen().contains("↑ ↓ scroll    r again    enter another concert    q quit")
@@ -329,6 +353,7 @@ test "r plays the same concert again, whatever I did to it, and the next one is 
   expect game.screen() == review
   game.press("r")
   expect game.concert() == first
+  game.sit_through_count_in()
   game.wait(749ms)
   expect game.concert().beat == 0
   game.wait(1ms)
@@ -396,6 +421,7 @@ fn watching(seed: u64, place: Size) -> Game {
   game.press(down.repeat(place) + right + "\r")
   game.skip_to_review()
   game.press("m")
+  game.sit_through_count_in(program.Piece.all[place].beat)
   game
 }
 
@@ -404,6 +430,7 @@ test "I lose a gala, watch the maestro win it, and get my own review again" {
   var game = Game(App.new(6))
   game.press(down + down + right + "\r")
   gala = game.concert()
+  game.sit_through_count_in(520ms)
   game.wait(520ms * 176)
   mine = game.screen()
   expect mine.contains("☆") and not mine.contains("conducted by")
@@ -411,6 +438,7 @@ test "I lose a gala, watch the maestro win it, and get my own review again" {
 
   game.press("m")
   expect game.concert() == gala and not game.screen().contains("nod")
+  game.sit_through_count_in(520ms)
   for beat in 0..176 {
     expect game.concert().beat == beat and game.screen().contains("Conducted by the maestro")
     game.wait(300ms)
@@ -435,6 +463,7 @@ test "I lose a gala, watch the maestro win it, and get my own review again" {
 
   game.press("r")
   expect game.concert() == gala and not game.screen().contains("maestro")
+  game.sit_through_count_in(520ms)
   game.wait(520ms * 176)
   expect game.screen() == mine
 }
@@ -478,6 +507,7 @@ test "by pressing the maestro's keys, three a beat at most, I see the same and g
   var shown = watching(seed, Int(piece)), mine = watching(seed, Int(piece))
   mine.skip_to_review()
   mine.press("r")
+  mine.sit_through_count_in(piece.beat)
   for beat in 0..4 * piece.bars {
     for _ in 0..3 {
       shown.wait(piece.beat / 4)
@@ -678,4 +708,63 @@ test "any keys can be pressed at any time, on a screen of any size" (seed: u64, 
     _ = game.screen()
     expect game.state.selected < program.Piece.all.size
   }
+}
+
+test "the Serenade is counted in, has bar 2 at six seconds and is reviewed at 75" {
+  var game = Game(App.new(1))
+  game.wait(1234ms)
+  game.press("\r")
+  expect game.screen().count("(1)") == 8
+  game.sit_through_count_in()
+  game.wait(2999ms)
+  expect game.concert().bar() == 1
+  game.wait(1ms)
+  expect game.concert().bar() == 2
+  game.wait(68999ms)
+  expect game.state.scene is :on_stage(_)
+  game.wait(1ms)
+  expect game.screen().contains("S E M I Q U A V E R")
+}
+
+test "in the opening count-in I can sweep, but faces do nothing and aren't kept" {
+  var game = Game(App.new(u64(each(1..=5))))
+  game.press("\r")
+  for keys in [right.repeat(3), "nn", "g", up + down + down] {
+    game.wait(749ms)
+    game.press(keys)
+    expect game.screen().count("(1)") == 8 and game.screen().contains("▄▄▄▄▄ ▄▄▄▄▄")
+    game.wait(1ms)
+  }
+
+  begun = game.concert()
+  expect game.number_shown() is none and begun.beat == 0 and game.screen().count("(1)") == 8
+  seated = program.Piece.serenade.instruments()
+  expect seated.filter(seat => seating.is_in_gaze(seat.line, begun.aim)) == [:tuba, :cello]
+}
+
+test "a gala, its maestro and its replay are counted in, and reviewed as they always were" {
+  var game = Game(App.new(2))
+  game.press(right + "\r")
+  game.sit_through_count_in()
+  game.wait(72s)
+  for total in ["saved: 0", "nobody ordered: 10", "needed no help: 6"] {
+    expect game.screen().contains(total)
+  }
+
+  game.press("m")
+  game.sit_through_count_in()
+  game.wait(72s)
+  expect game.screen().contains("★★★★★") and game.screen().contains("Entrances saved: 7")
+  game.press("r")
+  game.sit_through_count_in()
+}
+
+test "I can't move the maestro's gaze in the count-in" {
+  var game = Game(App.new(2))
+  game.press(right + "\r")
+  gala = game.concert()
+  game.skip_to_review()
+  game.press("mddn" + right)
+  game.sit_through_count_in()
+  expect game.concert() == gala
 }

@@ -32,6 +32,7 @@ fn main() {
   wait_for(terminal, edit screen, "The baton is lost")
   terminal.add("\r".bytes)
   wait_for(terminal, edit screen, "The critic is writing")
+  wait_for(terminal, edit screen, "○ ● ○ ○")
   terminal.add("g".bytes)
   wait_for(terminal, edit screen, "▀▀█▄▄ ▄▄█▀▀")
   wait_for(terminal, edit screen, "○ ○ ● ○")
