@@ -1,7 +1,8 @@
-// Draws what surrounds the orchestra: the title, the true bar, the conductor's face, and what the
-// critic has noted so far.
+// Draws what surrounds the orchestra: the title, the true bar, the count-in, the conductor's face,
+// and what the critic has noted so far.
 import extra/tui { Frame, Style }
 import ./concert { Concert }
+import ./count_in
 import ./judging { Finding }
 import ./musician { Expression }
 import ./palette
@@ -11,6 +12,10 @@ import ./stage { podium_row }
 const margin = 2
 const notes_column = 52
 const notes_shown = 4
+
+// The floor to the right of the front row is always empty, and far from the true bar.
+const count_in_column = 66
+const count_in_row = 12
 
 table large_digit(digit: Char) -> [Str; 3] {
   '1'  => ["▄█ ", " █ ", "▄█▄"]
@@ -48,6 +53,17 @@ pub fn draw(edit frame: Frame, title: Str, performance: Concert, expression: Exp
 
 pub fn credit_maestro(edit frame: Frame) {
   frame.put(margin + 4, podium_row, "Conducted by the maestro", palette.gold)
+}
+
+pub fn draw_count_in(edit frame: Frame, number: count_in.Number) {
+  // Reversing it makes a solid block, even on a terminal with no color.
+  style = Style { ..palette.gold, reverse: true }
+  frame.put(count_in_column, count_in_row, "╔ COUNT-IN ═╗", style)
+  for row, line in large_digit(Char("{number}"[0])) {
+    frame.put(count_in_column, count_in_row + 1 + row, "║    {line}    ║", style)
+  }
+
+  frame.put(count_in_column, count_in_row + 4, "╚═══════════╝", style)
 }
 
 fn draw_tally(edit frame: Frame, findings: [Finding]) {

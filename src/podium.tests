@@ -112,3 +112,40 @@ fn expect_true_notes(performance: Concert) {
     )
   }
 }
+
+// Everybody is a copycat here, so the tags spread further than in any gala.
+test "the count-in covers nothing, wherever I look" (seed: u64) {
+  var rng = random.new(seed)
+  var performance = Concert.new(44, Instrument.all.map(instrument => {
+    near = Instrument.all.filter(other => (other.line - instrument.line).abs() <= 1)
+    Part { instrument, cues: [7], temperament: :copycat(near[rng.below(near.size)]) }
+  }))
+
+  for _ in 0..5 { performance.sweep(:left) }
+  for aim in 0..=11 {
+    var frame = stage.draw(performance, none)
+    draw(edit frame, "Trio", performance, none)
+    without = frame.text()
+    draw_count_in(edit frame, aim % 4 + 1)
+    counted = frame.text()
+    expect counted.contains("COUNT-IN")
+    for row, line in without.lines() { expect counted.lines()[row].starts_with(line.trim_end()) }
+
+    performance.sweep(:right)
+  }
+}
+
+test "the count-in stands out without color, as the only thing that's reversed" {
+  performance = Concert.new(24, [slipping(:oboe, 5, :skip)])
+  var frame = stage.draw(performance, none)
+  draw(edit frame, "Trio", performance, none)
+  draw_count_in(edit frame, 4)
+  reversed = frame.runs().flat_map(row => row.filter(run => run.style.reverse))
+  expect reversed.map(run => run.text) == [
+    "╔ COUNT-IN ═╗",
+    "║    █ █    ║",
+    "║    ▀▀█    ║",
+    "║      █    ║",
+    "╚═══════════╝",
+  ]
+}

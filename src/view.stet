@@ -14,6 +14,7 @@ const gesture_time = 450ms
 
 const foyer_help = "↑ ↓ choose    ← → ordinary or gala    enter begin    q quit"
 const stage_help = "← → look    ↑ nod: count +1    ↓ glare: count -1    space pause    q quit"
+const opening_help = "Get ready    ← → look    space pause    q quit"
 const watching_help = "Watch and learn    space pause    q quit"
 const paused_help = "PAUSED    space carry on    esc walk out    q quit"
 const review_help = "↑ ↓ scroll    r again    enter another concert    q quit"
@@ -97,10 +98,16 @@ fn picture_of(current: Show) -> Frame {
   var picture = stage.draw(current.concert, current.gesture)
   podium.draw(edit picture, title_of(current), current.concert, current.gesture?.expression)
   if current.conductor is :maestro { podium.credit_maestro(edit picture) }
+  if not current.is_paused and current.count_in is some(counting) {
+    podium.draw_count_in(edit picture, counting.number)
+  }
+
   (help, style) = if current.is_paused {
     (paused_help, palette.gold)
   } else if current.conductor is :maestro {
     (watching_help, palette.muted)
+  } else if current.count_in is not none {
+    (opening_help, palette.muted)
   } else {
     (stage_help, palette.muted)
   }

@@ -80,10 +80,21 @@ fn Game.sit_through_count_in(edit self, beat: Duration = 750ms) {
   expect @number_shown() is none
 }
 
-fn Game.number_shown(self) -> Int? {
-  :on_stage(current) = @state.scene else panic("no concert is under way")
-  current.count_in?.number
+// Reads the count-in's number off the screen.
+fn Game.number_shown(edit self) -> Int? {
+  screen = @screen()
+  if not screen.contains("COUNT-IN") { return none }
+  rows = screen.lines().filter_map(line => line.split_text("║").get(1))
+  match rows.map(row => row.trim()).join("/") {
+    "█ █/▀▀█/█" => 4
+    "▀▀█/▀█/▄▄█" => 3
+    "▀▀█/█▀▀/█▄▄" => 2
+    "▄█/█/▄█▄" => 1
+    else => panic("the count-in has no number")
+  }
 }
+
+fn Game.help(edit self) -> Text { copy @screen().lines()[23].trim() }
 
 test "the arrows and the letters both sweep, nod and glare" {
   var game = duet()
@@ -275,6 +286,7 @@ test "the advice on the screen names the keys that mend a count" {
   expect game.screen().contains("(12)+1  skipped a number. Glare (↓ or g)")
   expect game.screen().contains("(10)-1  repeated a number. Nod (↑ or n)")
   game.press("\r")
+  game.sit_through_count_in()
   expect game.screen().contains("↑ nod: count +1    ↓ glare: count -1")
 }
 
@@ -732,6 +744,7 @@ test "in the opening count-in I can sweep, but faces do nothing and aren't kept"
   for keys in [right.repeat(3), "nn", "g", up + down + down] {
     game.wait(749ms)
     game.press(keys)
+    expect game.help() == "Get ready    ← → look    space pause    q quit"
     expect game.screen().count("(1)") == 8 and game.screen().contains("▄▄▄▄▄ ▄▄▄▄▄")
     game.wait(1ms)
   }
@@ -765,6 +778,7 @@ test "I can't move the maestro's gaze in the count-in" {
   gala = game.concert()
   game.skip_to_review()
   game.press("mddn" + right)
+  expect game.help() == "Watch and learn    space pause    q quit"
   game.sit_through_count_in()
   expect game.concert() == gala
 }

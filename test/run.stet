@@ -32,7 +32,8 @@ fn main() {
   wait_for(terminal, edit screen, "The baton is lost")
   terminal.add("\r".bytes)
   wait_for(terminal, edit screen, "The critic is writing")
-  wait_for(terminal, edit screen, "○ ● ○ ○")
+  wait_for(terminal, edit screen, "COUNT-IN")
+  wait_for(terminal, edit screen, "↓ glare")
   terminal.add("g".bytes)
   wait_for(terminal, edit screen, "▀▀█▄▄ ▄▄█▀▀")
   wait_for(terminal, edit screen, "○ ○ ● ○")
