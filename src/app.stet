@@ -23,6 +23,8 @@ pub data Show {
   metronome: Metronome,
   // The piece waits until this is over.
   count_in: CountIn?,
+  // Whether the opening count-in has run to its end.
+  has_begun: Bool = false,
   // How many turns the maestro has had in this beat. Each is a chance to press one key.
   turns_taken: Size = 0,
   gesture: Gesture? = none,
@@ -54,6 +56,12 @@ pub fn Show.timekeeper(self) -> edit Metronome {
   if edit @count_in is some(counting) { counting.metronome } else { @metronome }
 }
 
+// Holds the show, or lets it run. One that's held has a whole count-in ahead of it.
+pub fn Show.set_running(edit self, is_running: Bool, now: Duration) {
+  @timekeeper().set_running(is_running, now)
+  if not is_running { @count_in = CountIn(@piece.beat) }
+}
+
 // Passes a beat of the count-in. After the last, the piece's own metronome starts.
 fn Show.count_down(edit self, now: Duration) {
   edit counting = @count_in else panic("there's no count-in")
@@ -63,13 +71,15 @@ fn Show.count_down(edit self, now: Duration) {
   } else {
     @metronome.set_running(true, now)
     @count_in = none
+    @has_begun = true
   }
 }
 
 // My keys and the maestro's both come here.
 pub fn Show.press(edit self, key: Key) {
   match key {
-    :sweep(direction) => @concert.sweep(direction)
+    // If I could sweep while I'm counted back in, a pause would move my gaze in no time.
+    :sweep(direction) => if @count_in is none or not @has_begun { @concert.sweep(direction) }
     :express(expression) => if @count_in is none { @express(expression) }
   }
 }

@@ -70,19 +70,19 @@ test "a seed that isn't a number is refused" {
   expect main() == 2
 }
 
-test "a concert that's paused twice a second still ends on time" {
+test "a concert that's paused twice in each of its seconds still ends on time" {
   run_as_written()
   Env.arguments = ["--seed", "3"]
   Stdin.after(1s, "\r")
 
-  // These pauses add 1.4 s to the count-in's 3 and the Serenade's 72.
+  // Each pause and its count-in add 3.01 s to the Serenade's 75, which makes 496.4.
   for i in 0..140 {
-    Stdin.after(4500ms + 500ms * i, " ")
-    Stdin.after(4510ms + 500ms * i, " ")
+    Stdin.after(4500ms + 3500ms * i, " ")
+    Stdin.after(4510ms + 3500ms * i, " ")
   }
 
   is_over = each(false, true)
-  Stdin.after(if is_over { 77500ms } else { 77300ms }, "q")
+  Stdin.after(if is_over { 497500ms } else { 497300ms }, "q")
   expect main() == 0
   expect Stdout.out.contains("S E M I Q U A V E R") == is_over
 }

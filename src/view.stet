@@ -15,6 +15,7 @@ const gesture_time = 450ms
 const foyer_help = "↑ ↓ choose    ← → ordinary or gala    enter begin    q quit"
 const stage_help = "← → look    ↑ nod: count +1    ↓ glare: count -1    space pause    q quit"
 const opening_help = "Get ready    ← → look    space pause    q quit"
+const resuming_help = "Get ready    space pause    q quit"
 const watching_help = "Watch and learn    space pause    q quit"
 const paused_help = "PAUSED    space carry on    esc walk out    q quit"
 const review_help = "↑ ↓ scroll    r again    enter another concert    q quit"
@@ -57,7 +58,7 @@ fn conduct(edit state: App, columns: Size, rows: Size) {
   // Nobody can be conducted from off the screen, so the concert waits.
   fits = columns >= stage.columns and rows >= stage.rows
   if fits and is_pressed(:char(' '), 'p') { current.is_paused = not current.is_paused }
-  current.timekeeper().set_running(fits and not current.is_paused, ui.elapsed())
+  current.set_running(fits and not current.is_paused, ui.elapsed())
   if not fits {
     return ui.text("The orchestra is waiting for a terminal of {stage.columns} by {stage.rows}.")
   }
@@ -107,7 +108,7 @@ fn picture_of(current: Show) -> Frame {
   } else if current.conductor is :maestro {
     (watching_help, palette.muted)
   } else if current.count_in is not none {
-    (opening_help, palette.muted)
+    (if current.has_begun { resuming_help } else { opening_help }, palette.muted)
   } else {
     (stage_help, palette.muted)
   }

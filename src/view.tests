@@ -167,6 +167,7 @@ test "a pause that's pressed just as a beat falls due doesn't lose that beat" {
   game.press(" ")
   game.wait(5s)
   game.press(" ")
+  game.sit_through_count_in()
   game.wait(749ms)
   expect game.concert().beat == 1
   game.wait(1ms)
@@ -460,6 +461,7 @@ test "I lose a gala, watch the maestro win it, and get my own review again" {
       game.wait(5s)
       expect game.screen().contains("PAUSED") and game.screen().contains("Conducted by the maestro")
       game.press(" ")
+      game.sit_through_count_in(520ms)
     }
 
     game.wait(220ms)
@@ -554,8 +556,10 @@ test "whatever I do meanwhile, the maestro keeps to the time in which I could ha
   set_time_limit(120s)
   var game = watching(seed, 0), undisturbed = watching(seed, 0)
   for (delay, meddling) in steps.first_items(20) {
-    game.wait(delay.time * 2)
-    undisturbed.wait(delay.time * 2)
+    // Twenty of these have to fit in the Serenade.
+    time = if delay.time < 3s { delay.time * 2 } else { delay.time }
+    game.wait(time)
+    undisturbed.wait(time)
     match meddling {
       :pause => {
         game.press("p")
@@ -570,6 +574,7 @@ test "whatever I do meanwhile, the maestro keeps to the time in which I could ha
       :keys => game.press("nggaddrm" + up + left)
     }
 
+    if meddling is not :keys { game.sit_through_count_in() }
     expect game.concert() == undisturbed.concert()
   }
 }
@@ -605,6 +610,7 @@ test "nothing moves during a pause, and the conductor can't use it to catch up" 
   game.wait(5s)
   expect game.screen().contains("PAUSED") and game.concert() == before
   game.press(" ")
+  game.sit_through_count_in()
   game.wait(750ms)
   expect game.concert().beat == 1
 }
@@ -615,6 +621,7 @@ test "pausing again and again doesn't hold the beat back" {
     game.wait(500ms)
     game.press(" ")
     game.press(" ")
+    game.sit_through_count_in()
   }
 
   expect game.concert().beat == 8
@@ -626,12 +633,13 @@ test "nor does shrinking the terminal again and again" {
     game.wait(500ms)
     game.resize(79, 24)
     game.resize(80, 24)
+    game.sit_through_count_in()
   }
 
   expect game.concert().beat == 8
 }
 
-type Stall = pause | pause_twice | narrow | shorten | glare
+type Stall = pause | pause_twice | narrow | shorten | glare | sweep
 
 // Generated numbers are mostly small, so the waits are named: parts of a beat, a beat, and more.
 table Delay | time: Duration {
@@ -640,14 +648,22 @@ table Delay | time: Duration {
   nearly    | 749ms
   beat      | 750ms
   long      | 1600ms
+  bar       | 3000ms
+  longer    | 3437ms
   instant   | 0ms
 }
 
 test "the beat follows just the time in which I could conduct" (steps: List<(Delay, Stall)>) {
   var game = game_of(Concert.new(99, [])), is_paused = false, fits = true, conducted = 0ms
+  var count_in_left = 0ms, aim = 5
   for (delay, stall) in steps.first_items(40) {
     game.wait(delay.time)
-    if fits and not is_paused { conducted += delay.time }
+    if fits and not is_paused {
+      counted = min(delay.time, count_in_left)
+      count_in_left -= counted
+      conducted += delay.time - counted
+    }
+
     match stall {
       :pause => {
         game.press(" ")
@@ -656,6 +672,7 @@ test "the beat follows just the time in which I could conduct" (steps: List<(Del
       :pause_twice => {
         game.press("p")
         game.press("p")
+        count_in_left = 3s
       }
       :narrow => {
         fits = not fits
@@ -666,9 +683,19 @@ test "the beat follows just the time in which I could conduct" (steps: List<(Del
         game.resize(80, if fits { 24 } else { 23 })
       }
       :glare => game.press("g")
+      :sweep => {
+        game.press(if aim == 5 { "d" } else { "a" })
+        if count_in_left == 0s {
+          aim = if aim == 5 { 6 } else { 5 }
+        }
+      }
     }
 
-    expect game.concert().beat == conducted / 750ms
+    is_held = is_paused or not fits
+    if is_held { count_in_left = 3s }
+    expect game.concert().beat == conducted / 750ms and game.concert().aim == aim
+    is_counting = count_in_left > 0s and not is_held
+    expect game.number_shown() == if is_counting { count_in_left.ms().ceil_div(750) } else { none }
   }
 }
 
@@ -688,14 +715,15 @@ test "the concert waits while the terminal is too small" {
   game.wait(5s)
   expect game.screen().contains("80 by 24") and game.concert() == duet().concert()
   game.session.resize((120, 40))
-  _ = game.screen()
+  game.sit_through_count_in()
   game.wait(750ms)
   expect game.screen().contains("Oboe") and game.concert().beat == 1
 }
 
 test "q quits from every scene" {
   var game = Game(App.new(1))
-  game.press(each("", "\r", "\r "))
+  game.press(each("", "\r", "\r ", "\r  "))
+  game.wait(each(0s, 4s))
   if each(false, true) {
     for _ in 0..96 { game.state.next_beat() }
   }
@@ -704,16 +732,18 @@ test "q quits from every scene" {
   expect game.session.has_quit()
 }
 
-type Move = key(u8) | beats(u8) | resize(u8, u8)
+type Move = key(u8) | beats(u8) | wait(Delay) | resize(u8, u8)
 
 test "any keys can be pressed at any time, on a screen of any size" (seed: u64, moves: List<Move>) {
   keys: List<Text> = [up, down, left, right, " ", "\r", escape, "\t", "r", "m"]
   var game = Game(App.new(seed))
   game.press(each("\r", right + "\r"))
+  game.wait(if seed % 2 == 0 { 3s } else { 0s })
   for move in moves.first_items(30) {
     match move {
       :key(choice) => game.session.send_keys(keys[choice % keys.size])
       :beats(count) => for _ in 0..count { game.state.next_beat() }
+      :wait(delay) => game.wait(delay.time)
       :resize(columns, rows) => game.session.resize((Int(columns), Int(rows)))
     }
 
@@ -781,4 +811,133 @@ test "I can't move the maestro's gaze in the count-in" {
   expect game.help() == "Watch and learn    space pause    q quit"
   game.sit_through_count_in()
   expect game.concert() == gala
+}
+
+test "after a pause in bar 5 of the Overture, I'm counted in and the beat carries on" {
+  var game = Game(App.new(1))
+  game.press(down + "\r")
+  game.sit_through_count_in(650ms)
+  game.wait(650ms * 17 + 200ms)
+  game.press(" ")
+  game.wait(10s)
+  paused = game.screen()
+  expect paused.contains("BAR  ▀▀█      of 34") and game.concert().bar() == 5
+
+  game.press(" ")
+  for number in [4, 3, 2, 1] {
+    for time in [649ms, 1ms] {
+      screen = game.screen()
+      expect game.number_shown() == number
+      for row, line in paused.lines()[..23] {
+        expect screen.lines()[row].starts_with(line.trim_end())
+      }
+
+      game.wait(time)
+    }
+  }
+
+  game.wait(449ms)
+  expect game.number_shown() is none and game.concert().beat == 17
+  game.wait(1ms)
+  expect game.concert().beat == 18
+}
+
+test "a pause starts the opening count-in again, and I can walk out of it" {
+  var game = Game(App.new(1))
+  pause = each(" ", "p")
+  game.press("\r")
+  game.wait(1600ms)
+  game.press(escape)
+  expect game.number_shown() == 2
+  game.press(pause)
+  expect game.screen().contains("PAUSED") and game.number_shown() is none
+  game.press(pause)
+  expect game.number_shown() == 4
+  game.walk_out()
+  expect game.screen().contains("The baton is lost")
+}
+
+test "an opening count-in that's started again still lets me sweep, and leaves bar 1 whole" {
+  var game = Game(App.new(1))
+  game.press("\r")
+  game.wait(2999ms)
+  if each(false, true) {
+    game.press("  ")
+  } else {
+    game.resize(60, 20)
+    game.wait(5s)
+    game.resize(80, 24)
+  }
+
+  game.press("d")
+  game.sit_through_count_in()
+  game.wait(749ms)
+  expect game.concert().aim == 6 and game.concert().beat == 0
+  game.wait(1ms)
+  expect game.concert().beat == 1
+}
+
+test "I'm counted in when the terminal is put back, unless I had paused" {
+  var game = duet()
+  had_paused = each(false, true)
+  game.wait(6500ms)
+  if had_paused { game.press(" ") }
+  game.resize(60, 20)
+  game.resize(80, 24)
+  if had_paused {
+    game.wait(5s)
+    expect game.screen().contains("PAUSED") and game.number_shown() is none
+    game.press(" ")
+  }
+
+  game.sit_through_count_in()
+  expect game.concert().bar() == 3
+}
+
+test "a resize that leaves room for the stage begins no count-in, and restarts none" {
+  var game = duet()
+  game.resize(120, 40)
+  expect game.number_shown() is none
+  game.press("  ")
+  game.wait(1499ms)
+  game.resize(80, 24)
+  game.wait(1ms)
+  expect game.number_shown() == 2
+}
+
+test "I can't conduct while I'm counted back in, even on the first beat" {
+  var game = duet()
+  game.wait(each(0s, 4s))
+  before = game.concert()
+  game.press("  ")
+  expect game.help() == "Get ready    space pause    q quit"
+  game.press(each("a", "d", "n", "g", left, right, up, down))
+  game.sit_through_count_in()
+  expect game.concert() == before and game.help().contains("↑ nod")
+}
+
+test "a reaction from before a pause is over by the time that I'm counted back in" {
+  var game = duet()
+  game.press("g  ")
+  expect game.screen().contains("(O_O)")
+  game.wait(450ms)
+  expect not game.screen().contains("(O_O)")
+}
+
+test "count-ins and pauses don't change the review of a concert that I leave alone" (
+  piece: program.Piece,
+  is_gala: Bool,
+  seed: u64,
+) {
+  set_time_limit(120s)
+  var state = App { ..App.new(seed), selected: Int(piece), wants_gala: is_gala }
+  state.begin_concert()
+  var game = Game(state), uncounted = Game(state), rng = random.new(seed)
+  uncounted.skip_to_review()
+  while game.state.scene is :on_stage(_) {
+    game.press("  ")
+    game.wait(Duration.from_ms(rng.below(40_000)))
+  }
+
+  expect game.screen() == uncounted.screen()
 }
