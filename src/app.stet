@@ -69,7 +69,7 @@ fn Show.count_down(edit self, now: Duration) {
     counting.number -= 1
     counting.metronome.tick(now)
   } else {
-    @metronome.set_running(true, now)
+    @metronome.take_over(counting.metronome, now)
     @count_in = none
     @has_begun = true
   }

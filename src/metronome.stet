@@ -58,9 +58,27 @@ pub fn Metronome.tick(edit self, now: Duration) {
     }
   }
 
-  since = @since else panic("a stopped metronome doesn't tick")
-  lateness = max(now - since - @left, 0s)
+  lateness = @lateness(now)
   shortened = @period - lateness
   @left = if shortened >= lateness { shortened } else { @period }
   @since = now
+}
+
+// Starts on a tick of another metronome, which is due by now. If that tick is a little late, this
+// one makes it up, as it would one of its own.
+pub fn Metronome.take_over(edit self, other: Metronome, now: Duration) {
+  require @since is none
+
+  lateness = other.lateness(now)
+  made_up = if lateness <= @period - lateness { lateness } else { 0s }
+
+  // What this beat is too short to make up is left for its own tick, which is then overdue.
+  @since = now - max(made_up - @left, 0s)
+  @left = max(@left - made_up, 0s)
+}
+
+// How long ago the next tick fell due.
+fn Metronome.lateness(self, now: Duration) -> Duration {
+  since = @since else panic("a stopped metronome doesn't tick")
+  max(now - since - @left, 0s)
 }

@@ -941,3 +941,42 @@ test "count-ins and pauses don't change the review of a concert that I leave alo
 
   expect game.screen() == uncounted.screen()
 }
+
+// The machine stalls, so the view doesn't run until this time is over.
+fn Game.stall(edit self, time: Duration) {
+  @session.advance(time)
+  _ = @screen()
+}
+
+test "a stall on any number of a count-in is made up, unless it's over half a beat" {
+  var game = Game(App.new(1))
+  (lateness, put_back) = each((30ms, 0ms), (375ms, 0ms), (376ms, 376ms), (10s, 10s))
+  passed = each(0..4)
+  game.press("\r")
+  game.wait(750ms * passed)
+  game.stall(750ms + lateness)
+  expect game.number_shown() == if passed < 3 { 3 - passed } else { none }
+
+  game.wait(750ms * (4 - passed) - lateness + put_back - 1ms)
+  expect game.concert().beat == 0
+  game.wait(1ms)
+  expect game.concert().beat == 1
+}
+
+test "a count-in that ends late is made up, even if the paused beat was nearly over" {
+  var game = duet()
+  game.wait(700ms)
+  game.press("  ")
+  game.wait(2250ms)
+  game.stall(750ms + 200ms)
+  game.wait(599ms)
+  expect game.concert().beat == 1
+  game.wait(1ms)
+  expect game.concert().beat == 2
+}
+
+test "a stall begins no count-in" {
+  var game = duet()
+  game.stall(10s)
+  expect game.number_shown() is none and game.concert().beat == 1
+}
