@@ -40,6 +40,10 @@ pub fn Show.new(
   is_gala: Bool = false,
   conductor: Conductor = :me,
 ) -> Show {
+  // **Every concert opens with a whole count-in, and has all of its first beat to come.**
+  claim awaits_count_in(result) and not result.has_begun
+  claim identical(result.concert, performance) and result.metronome.left == result.metronome.period
+
   period = if conductor is :maestro { piece.beat / (keys_per_beat + 1) } else { piece.beat }
   Show {
     piece,
@@ -51,6 +55,16 @@ pub fn Show.new(
   }
 }
 
+// Nothing is ticking, and there are four whole beats to count, at the piece's tempo.
+spec fn awaits_count_in(show: Show) -> Bool {
+  show.metronome.since is none
+    and show.count_in is some(counting)
+    and counting.number == 4
+    and counting.metronome.since is none
+    and counting.metronome.period == show.piece.beat
+    and counting.metronome.left == show.piece.beat
+}
+
 // The metronome that gives the next tick.
 pub fn Show.timekeeper(self) -> edit Metronome {
   if edit @count_in is some(counting) { counting.metronome } else { @metronome }
@@ -58,8 +72,18 @@ pub fn Show.timekeeper(self) -> edit Metronome {
 
 // Holds the show, or lets it run. One that's held has a whole count-in ahead of it.
 pub fn Show.set_running(edit self, is_running: Bool, now: Duration) {
-  @timekeeper().set_running(is_running, now)
-  if not is_running { @count_in = CountIn(@piece.beat) }
+  claim identical(self, Show { ..old self, metronome: @metronome, count_in: @count_in })
+
+  // **Being held starts the count-in again from 4, and nothing else here does.**
+  claim if is_running { @count_in?.number == old @count_in?.number } else { awaits_count_in(self) }
+
+  // **It wins no time in the piece's beat, which doesn't run during a count-in.**
+  claim @metronome.time_left(now) == (old @metronome).time_left(now)
+  claim if old @metronome.since is none and @count_in is not none { @metronome.since is none }
+
+  if is_running { return @timekeeper().set_running(true, now) }
+  @metronome.set_running(false, now)
+  @count_in = CountIn(@piece.beat)
 }
 
 // Passes a beat of the count-in. After the last, the piece's own metronome starts.
@@ -77,6 +101,21 @@ fn Show.count_down(edit self, now: Duration) {
 
 // My keys and the maestro's both come here.
 pub fn Show.press(edit self, key: Key) {
+  // **During a count-in, a key can change nothing but the gaze.** So no face is kept for later.
+  claim if old @count_in is not none {
+    identical(self, Show { ..old self, concert: @concert })
+      and identical(@concert.musicians, old @concert.musicians)
+      and @concert.beat == old @concert.beat
+  }
+
+  // **Being counted back in wins me nothing at all.**
+  claim if old @count_in is not none and old @has_begun { identical(self, old self) }
+
+  // **At any other time, I can sweep.**
+  claim if key is :sweep(direction) and (old @count_in is none or not old @has_begun) {
+    @concert.aim == (old @concert.aim + if direction is :left { -1 } else { 1 }).clamp(0, 11)
+  }
+
   match key {
     // If I could sweep while I'm counted back in, a pause would move my gaze in no time.
     :sweep(direction) => if @count_in is none or not @has_begun { @concert.sweep(direction) }
@@ -154,6 +193,22 @@ pub fn App.play_again(edit self, conductor: Conductor) {
 
 // Counts in, or else gives the maestro a turn if one is due, or else begins the next beat.
 pub fn App.tick(edit self, now: Duration) {
+  // **A count-in goes 4, 3, 2, 1, and leaves the concert just as it was.** Then the piece runs.
+  claim if old @scene is :on_stage(before) and before.count_in is some(counting) {
+    @scene is :on_stage(after)
+      and identical(after.concert, before.concert)
+      and if counting.number > 1 {
+        after.count_in?.number == some(counting.number - 1)
+          and after.metronome == before.metronome
+          and after.has_begun == before.has_begun
+      } else {
+        after.count_in is none
+          and after.has_begun
+          and after.metronome.since is not none
+          and after.metronome.left <= before.metronome.left
+      }
+  }
+
   // **The maestro gets three turns in a beat, and no more.**
   claim if old @scene is :on_stage(before) and @scene is :on_stage(after) {
     if before.count_in is not none {

@@ -69,6 +69,16 @@ pub fn Metronome.tick(edit self, now: Duration) {
 pub fn Metronome.take_over(edit self, other: Metronome, now: Duration) {
   require @since is none
 
+  claim @since is not none and @period == old @period and @left <= old @left
+
+  // **The rest of the beat runs from when that tick was due,** if it's within half a period.
+  claim if other.since is some(start) and 0s <= start <= now and @since is some(begun) {
+    late = now - start - other.left
+    if late >= 0s {
+      @left - (now - begun) == if late <= @period - late { old @left - late } else { old @left }
+    }
+  }
+
   lateness = other.lateness(now)
   made_up = if lateness <= @period - lateness { lateness } else { 0s }
 
