@@ -29,6 +29,11 @@ It needs a UTF-8 terminal of at least 80 by 24. There are three pieces, of about
 | `(-o-)` | Playing, and past helping |
 | `(-_-)` | Has no entrance left |
 
+## The count-in
+Every concert opens with four beats at its tempo, counted 4, 3, 2, 1 in a box to the right of the front row. The piece waits, so you can read the stage and sweep your gaze to where you'll begin. Nods and glares do nothing yet.
+
+You're also counted in after a pause, or after the terminal was too small. Your gaze stays where it was during that one, so that pausing wins you no time.
+
 ## Galas
 In the foyer, ← and → (or `a` and `d`) switch between an ordinary concert and a gala. In a gala some players have a temperament, and waiting for a clear look isn't always enough: you may have to put one player wrong to put another right. Every gala can be won, and the maestro will show you how.
 
@@ -50,6 +55,8 @@ In the foyer, ← and → (or `a` and `d`) switch between an ordinary concert an
 - Five stars means no solos and no missed entrances. More saves or fewer faults never give fewer stars (src/judging.stet, src/review.stet). That compares totals: a solo that you cause can still set up a save.
 - A replay starts from the top with the same cues, written slips, ducking and temperaments, and leaves the performances to come as they were (src/app.stet, src/concert.stet).
 - The maestro gets three turns in a beat, and chooses no face on the first beat of a bar, which is when slips appear. Each face that's chosen reaches somebody whose count is already out, and is the one that they need (src/app.stet, src/maestro.stet). That a turn is at most one key is only tested.
+- A count-in's beats leave the concert just as it was, and a sweep, nod or glare during one changes nothing but the gaze. So no count moves, nobody slips, ducks or comes in, and no face is kept for later. A sweep works in the opening count-in, and does nothing in a later one (src/app.stet).
+- A concert opens with a count-in from 4 that's set to the piece's tempo, and holding the concert sets up another, without changing what's left of the piece's beat. Each tick counts down by one, and the piece's metronome starts after 1 (src/app.stet). It carries on from when that tick was due, if the tick is no more than half a beat late, or an eighth for the maestro (src/metronome.stet).
 - Stopping or starting the metronome leaves the same time in the beat, and a tick that's up to half a beat late doesn't delay the next. A later one is followed by a whole beat, so none is cut to less than half (src/metronome.stet). That a pause or a small terminal stops it, and that beats come when it says, are only tested.
 
 The proofs are about the rules, and stop short of the keys, the timers, the drawing and the writing of the pieces. They say nothing about a call that panics.
@@ -62,7 +69,8 @@ The proofs are about the rules, and stop short of the keys, the timers, the draw
 - The stage doesn't lie. Every face, `>` `<` mark, bubble, stand and temperament is compared with the rules after each move of generated concerts and galas, in which the conductor makes faces at random. In those galas, each warning of ducking or returning is compared with the next beat, for players who are still counting then. The tally and the critic's notes are compared every other bar, and the gaze's light at every aim.
 - The review's page prints every save, solo and missed entrance once, and counts the rest. At 80 by 24, each can be scrolled to.
 - Each piece keeps its own tempo. The beat follows just the time in which the concert could be conducted, however often it's paused or the terminal shrinks.
-- Every key has its effect, on any beat. The foyer, the advice on the screen, and the review's wording and layout are tested too.
+- Each number of a count-in shows for a beat, after enter, `r`, `m`, a pause or a small terminal. Its box covers nothing, the help line has just the keys that work, and you can't move the maestro's gaze during it. On generated seeds, a concert that's left alone gets the same review with pauses and count-ins as without them.
+- Every key has its effect, on any beat of the piece. The foyer, the advice on the screen, and the review's wording and layout are tested too.
 
 ## What's checked
 - Every gala can be won. Before one opens, the maestro conducts it out of sight by the real rules, and it's drawn afresh unless that gets five stars. It's also played with no conductor, to count its slips and find a copied one. It's proved that no gala is written without passing both checks (src/gala.stet), but not that the search ends. Over 20,000 seeds of each piece, the longest search took 3 ms.
