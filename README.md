@@ -46,20 +46,20 @@ In the foyer, ← and → (or `a` and `d`) switch between an ordinary concert an
 ## What's proved
 - A nod or a glare moves the count of everyone who is looking up within the gaze by exactly one bar, whatever their temperament. It changes nobody else, and doesn't move the piece. Each row ducks to its own rhythm, and a sweep moves the gaze by one line and does nothing else (src/app.stet, src/concert.stet, src/musician.stet).
 - A keen player never ducks. A shy one hides for the four beats after the one in which they saw a glare, while their row's rhythm runs on, and nothing else makes anybody hide (src/concert.stet, src/musician.stet).
-- A copycat's only slip is the one that their leader made at the barline before. They make it just when the leader's count was off the true bar at the end of that bar, and they can slip (src/concert.stet, src/musician.stet).
+- A copycat slips only by making their leader's slip, one bar later. They do so unless the leader's count is on the true bar by then, or they can't slip themselves (src/concert.stet, src/musician.stet).
 - Counts start on the true bar, and move by themselves only at a barline: by one, by two for a skip, and not at all for a repeat. Nobody slips while playing, or twice between one entrance and the next, whatever the conductor does (src/concert.stet, src/musician.stet).
 - A musician comes in when their own count reaches their cue, never before, and never sits past it. The entrance is recorded with the true bar, and they play for the rest of that bar and two more (src/concert.stet, src/musician.stet).
-- An entrance is a fault unless it's on the true bar. It's a save just when it's on the true bar, and the nods and glares that the player saw since their last entrance don't cancel out (src/judging.stet).
-- The conductor is held to blame just for an early entrance after more nods than glares in that rest, or a late one after more glares than nods (src/judging.stet). Printing that as "(you nodded)" or "(you glared)" is only tested.
+- An entrance is a fault unless it's on the true bar. One that's on the true bar is a save if your nods and glares at that player, since their last entrance, don't cancel out. Nothing else is a save (src/judging.stet).
+- You're blamed for an early entrance if the player saw more nods than glares since their last one, and for a late one if they saw more glares than nods. You're blamed for nothing else (src/judging.stet). Printing that as "(you nodded)" or "(you glared)" is only tested.
 - The review's lists hold every written entrance once, each under the right heading and in the order of the score (src/judging.stet, src/review.stet). The review follows the last beat, and is of that concert and all of its players (src/app.stet). Printing it is only tested.
 - Five stars means no solos and no missed entrances. More saves or fewer faults never give fewer stars (src/judging.stet, src/review.stet). That compares totals: a solo that you cause can still set up a save.
 - A replay starts from the top with the same cues, written slips, ducking and temperaments, and leaves the performances to come as they were (src/app.stet, src/concert.stet).
-- The maestro gets three turns in a beat, and chooses no face on the first beat of a bar, which is when slips appear. Each face that's chosen reaches somebody whose count is already out, and is the one that they need (src/app.stet, src/maestro.stet). That a turn is at most one key is only tested.
-- A count-in's beats leave the concert just as it was, and a sweep, nod or glare during one changes nothing but the gaze. So no count moves, nobody slips, ducks or comes in, and no face is kept for later. A sweep works in the opening count-in, and does nothing in a later one (src/app.stet).
-- A concert opens with a count-in from 4 that's set to the piece's tempo, and holding the concert sets up another, without changing what's left of the piece's beat. Each tick counts down by one, and the piece's metronome starts after 1 (src/app.stet). It carries on from when that tick was due, if the tick is no more than half a beat late, or an eighth for the maestro (src/metronome.stet).
-- Stopping or starting the metronome leaves the same time in the beat, and a tick that's up to half a beat late doesn't delay the next. A later one is followed by a whole beat, so none is cut to less than half (src/metronome.stet). That a pause or a small terminal stops it, and that beats come when it says, are only tested.
+- The maestro gets three turns in a beat, and chooses no face on the first beat of a bar, which is when slips appear. Each face moves at least one wrong count toward the true bar (src/app.stet, src/maestro.stet). That a turn is at most one key is only tested.
+- A count-in goes 4, 3, 2, 1, and then the piece runs. Meanwhile no count moves, nobody slips, ducks or comes in, and no nod or glare is kept for later. You can sweep during the opening one (src/app.stet). That you can't during any later one is only tested.
+- Stopping the concert starts the count-in again from 4, and neither adds to nor takes from what's left of the piece's beat (src/app.stet, src/metronome.stet).
+- The metronome makes up a delay of up to half a beat. After a longer one, it gives a whole beat (src/metronome.stet).
 
-The proofs are about the rules, and stop short of the keys, the timers, the drawing and the writing of the pieces. They say nothing about a call that panics.
+The proofs cover each rule by itself. That the game applies it at the right moment is only tested: that a key makes the face that it should, that every concert opens with a count-in, that a pause or a small terminal stops the concert, and that the piece and its count-ins keep to the metronome and the tempo. So are the drawing and the writing of the pieces. The proofs say nothing about a call that panics.
 
 ## What's only tested
 - Every ordinary concert can be rescued. On generated seeds, each slip leaves the rest of its bar to notice it and then two beats to catch that player alone, and a conductor who only acts on such looks saves every slip. That conductor can sweep the whole stage within a beat. The look is there even if that player's earlier slips went unmended, but one whom you've nodded ahead may come in sooner.
