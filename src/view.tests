@@ -980,3 +980,57 @@ test "a stall begins no count-in" {
   game.stall(10s)
   expect game.number_shown() is none and game.concert().beat == 1
 }
+
+// Returns a game in which the first concert of this seed has just been counted in.
+fn begun(seed: u64, piece: program.Piece, is_gala: Bool = false) -> Game {
+  var game = Game(App.new(seed))
+  game.press(down.repeat(Int(piece)) + if is_gala { right + "\r" } else { "\r" })
+  game.sit_through_count_in(piece.beat)
+  game
+}
+
+// Reads what's drawn this many rows above a player's name.
+fn above_name(screen: Str, instrument: seating.Instrument, rows_up: Int) -> Text {
+  name_row = match instrument.row {
+    :back => 5
+    :middle => 10
+    :front => 15
+  }
+
+  lines = screen.lines()
+  column = lines[name_row].cut_text(instrument.title).0.char_count() + instrument.title.size / 2
+  cells = lines[name_row - rows_up].replace("·", " ").pad_end(80).char_list()
+  var text = ""
+  for cell in cells[column - 4..column + 4] { text.push_char(cell) }
+  copy text.trim()
+}
+
+fn Game.bubble(edit self, instrument: seating.Instrument) -> Text {
+  above_name(@screen(), instrument, 3)
+}
+
+test "a copycat whose leader I mended early doesn't skip into a solo later" {
+  var game = begun(5017, :overture, is_gala: true)
+  bar = 650ms * 4
+  game.press(left + left)
+  game.wait(bar * 3 + 650ms)
+  game.press("n")
+  game.wait(bar * 9 - 650ms)
+  expect game.concert().bar() == 13 and game.bubble(:flute) == "(12,14)"
+  game.wait(bar)
+  expect game.bubble(:trumpet) == "(14)"
+  game.wait(bar)
+  expect game.bubble(:trumpet) == "♪ ♫ ♪"
+
+  game.skip_to_review()
+  :reviewed(_, notice) = game.state.scene else panic("there's no review")
+  expect not notice.solos.any(solo => solo.instrument is :trumpet and solo.cue == 15)
+}
+
+test "a skip that's far from the copycat's cue is copied in the next bar" {
+  var game = begun(2, :serenade, is_gala: true)
+  game.wait(3s * 4)
+  expect game.bubble(:trumpet) == "(4,6)" and game.bubble(:oboe) == "(5)"
+  game.wait(3s)
+  expect game.bubble(:oboe) == "(5,7)"
+}
