@@ -86,6 +86,15 @@ pub fn Concert.next_beat(edit self) {
     }
   }
 
+  // **A copied skip never brings a player in on the spot.** A copycat who comes in was due to.
+  claim every i, before in old @musicians {
+    if before.part.temperament is some(:copycat(_)) and musician.came_in(before, @musicians[i]) {
+      before.part.cues.get(before.entrances.size) is some(cue)
+        and before.count == cue - 1
+        and @musicians[i].count == cue
+    }
+  }
+
   @beat += 1
   if @beat % beats_per_bar != 0 { return }
   bar = bar_of(@beat)

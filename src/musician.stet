@@ -139,7 +139,7 @@ spec fn enters_by_count(before: Musician, after: Musician, bar: Int) -> Bool {
   }
 }
 
-spec fn came_in(before: Musician, after: Musician) -> Bool {
+pub spec fn came_in(before: Musician, after: Musician) -> Bool {
   after.entrances.size > before.entrances.size
 }
 
