@@ -12,9 +12,10 @@
 6. The stage doesn't lie: those shown looking up in my gaze are the ones whom I'd reach. Nor do its warnings of ducking and returning.
 7. Every ordinary concert can be rescued. Each slip leaves me a clear look at that player alone, before it's too late, unless my own nods or glares have put their count further out.
 8. Pausing wins me no time to conduct, however often I do it.
-9. Every gala can be won. The maestro gets five stars under my rules, with at most three keys a beat, and makes no face about a slip before the beat after it appears.
+9. Every gala can be won from its start. The maestro gets five stars under my rules, with at most three keys a beat, and makes no face about a slip before the beat after it appears.
 10. Nobody's count moves during a count-in, and nobody slips, ducks or comes in.
 11. If I make no sweep or face, a concert gets the review that it would without count-ins.
+12. A copied skip never brings a player in on the spot.
 
 ## Other rules
 - A bar has four beats. A player who comes in plays for the rest of that bar and two more, and every piece ends on a chord for everybody.
@@ -49,6 +50,7 @@
 - A shy player heeds a glare, and then hides for the four beats after that one. Their row's rhythm runs on meanwhile. Nods don't scare them.
 - A copycat's leader sits on the same line or the next, on either side, and isn't a copycat. A leader may be keen or shy, and may have several copycats.
 - A copycat has no slips of their own. They make their leader's slip at the next barline, unless the leader's count was on the true bar just before it. If they can't slip then, they let it go. My nods and glares aren't copied.
+- A copycat who lets go of a skip to their cue, or past it, counts that bar as usual. They don't make the skip later, and can still slip in that rest.
 - If I do nothing, galas of the three pieces have at least 6, 12 and 20 slips. That counts the copied ones, of which there's at least one.
 - Every gala has a slip that can only be mended, in time for its entrance, by also reaching a keen player.
 - `r` on any review starts the same performance again, and `m` on a gala's has the maestro conduct it. Neither changes which performances come next, and galas don't change which ordinary concerts do.

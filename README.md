@@ -35,18 +35,19 @@ Every concert opens with four beats at its tempo, counted 4, 3, 2, 1 in a box to
 You're also counted in after a pause, or after the terminal was too small. Your gaze stays where it was during that one, so that pausing wins you no time.
 
 ## Galas
-In the foyer, ← and → (or `a` and `d`) switch between an ordinary concert and a gala. In a gala some players have a temperament, and waiting for a clear look isn't always enough: you may have to put one player wrong to put another right. Every gala can be won, and the maestro will show you how.
+In the foyer, ← and → (or `a` and `d`) switch between an ordinary concert and a gala. In a gala some players have a temperament, and waiting for a clear look isn't always enough: you may have to put one player wrong to put another right. Every gala can be won from its start, and the maestro will show you how. It can't always be won from wherever your own conducting has taken it.
 
 | Under a name | What it means |
 |-|-|
 | `keen` | Never ducks, and shares a line of sight with someone who does |
 | `shy` | Heeds a glare, and then hides for the next four beats. Nods don't scare them |
-| `=Oboe` | A copycat, who makes the Oboe's slip at the next barline, unless the Oboe is on the true bar by then |
+| `=Oboe` | A copycat, who makes the Oboe's slip at the next barline, unless the Oboe is on the true bar by then. They let go of a skip that would take their count to their cue or past it |
 
 ## What's proved
 - A nod or a glare moves the count of everyone who is looking up within the gaze by exactly one bar, whatever their temperament. It changes nobody else, and doesn't move the piece. Each row ducks to its own rhythm, and a sweep moves the gaze by one line and does nothing else (src/app.stet, src/concert.stet, src/musician.stet).
 - A keen player never ducks. A shy one hides for the four beats after the one in which they saw a glare, while their row's rhythm runs on, and nothing else makes anybody hide (src/concert.stet, src/musician.stet).
-- A copycat slips only by making their leader's slip, one bar later. They do so unless the leader's count is on the true bar by then, or they can't slip themselves (src/concert.stet, src/musician.stet).
+- A copycat slips only by making their leader's slip, one bar later. They do so unless the leader's count is on the true bar by then, they can't slip themselves, or it's a skip that would take their count to their cue or past it. They then count that bar as usual, and it doesn't use up their one slip (src/concert.stet, src/musician.stet).
+- A copied skip never brings a player in on the spot. A copycat who comes in at a barline has counted to their cue from the number before it (src/concert.stet).
 - Counts start on the true bar, and move by themselves only at a barline: by one, by two for a skip, and not at all for a repeat. Nobody slips while playing, or twice between one entrance and the next, whatever the conductor does (src/concert.stet, src/musician.stet).
 - A musician comes in when their own count reaches their cue, never before, and never sits past it. The entrance is recorded with the true bar, and they play for the rest of that bar and two more (src/concert.stet, src/musician.stet).
 - An entrance is a fault unless it's on the true bar. One that's on the true bar is a save if your nods and glares at that player, since their last entrance, don't cancel out. Nothing else is a save (src/judging.stet).
@@ -73,6 +74,6 @@ The proofs cover each rule by itself. That the game applies it at the right mome
 - Every key has its effect, on any beat of the piece. The foyer, the advice on the screen, and the review's wording and layout are tested too.
 
 ## What's checked
-- Every gala can be won. Before one opens, the maestro conducts it out of sight by the real rules, and it's drawn afresh unless that gets five stars. It's also played with no conductor, to count its slips and find a copied one. It's proved that no gala is written without passing both checks (src/gala.stet), but not that the search ends. Over 20,000 seeds of each piece, the longest search took 3 ms.
+- Every gala can be won from its start. Before one opens, the maestro conducts it out of sight by the real rules, and it's drawn afresh unless that gets five stars. It's also played with no conductor, to count its slips and find a copied one. It's proved that no gala is written without passing both checks (src/gala.stet), but not that the search ends. Over 20,000 seeds of each piece, the longest search took 3 ms.
 - A player's cues begin at bar 2 or later and are at least two bars apart, and no beat is played after the last. The proofs rely on these, which are checked as it runs, so a piece that broke one would panic.
 - The program can't read or write files, use the network or run other programs (package.stet). That's checked when it's built.

@@ -236,3 +236,52 @@ test "a leader who skips straight into an entrance is copied too" {
   concert.wait_for(20, 1)
   expect concert.musicians[1].is_playing() and concert.counts() == [21, 21]
 }
+
+test "a copycat lets go of a skip to their cue or past it, and doesn't make it later" {
+  var concert = followers(slip_at(6, :skip), [each(7, 8), 20])
+  for bar in 7..=24 {
+    concert.wait_for(bar, 1)
+    expect concert.counts() == [bar, bar + 1]
+  }
+
+  expect concert.verdicts_at_end() == [:unaided, :early(1)]
+}
+
+test "a skip that stops just short of the cue is copied, and so is a repeat however near it" {
+  (slip, cue, count) = each((Slip.skip, 9, 8), (Slip.repeat, 8, 6), (Slip.repeat, 7, 6))
+  var concert = followers(slip_at(6, slip), [cue])
+  concert.wait_for(7, 1)
+  expect concert.counts() == [count, count] and concert.musicians[0].is_counting()
+}
+
+fn Concert.express_at_oboe(edit self, expression: Expression) {
+  @look_at(6)
+  @express(expression)
+}
+
+test "it's the copycat's own count that says whether a skip is let go, and not the true bar" {
+  (expression, cue, count) = each((Expression.nod, 9, 8), (Expression.glare, 8, 7))
+  var concert = followers(slip_at(6, :skip), [cue])
+  concert.express_at_oboe(expression)
+  concert.wait_for(7, 1)
+  expect concert.counts() == [count, 8] and concert.musicians[0].is_counting()
+}
+
+test "a copycat who has let a skip go can still slip in that rest" {
+  (slip, count) = each((Slip.skip, 5), (Slip.repeat, 3))
+  slips = Map.of_pairs([(6, Slip.skip), (10, slip)])
+  var concert = Concert.new(24, [
+    Part { instrument: :oboe, cues: [8], temperament: :copycat(:trumpet) },
+    Part { instrument: :trumpet, cues: [7, 20], slips },
+  ])
+
+  // Without this nod, a repeat would put the trumpet back on the true bar.
+  concert.express_at_trumpet(:nod)
+  concert.wait_for(7, 1)
+  expect concert.counts() == [7, 9]
+
+  // The oboe is held back, so that its rest lasts until the trumpet's next slip.
+  for _ in 0..7 { concert.express_at_oboe(:glare) }
+  concert.wait_for(11, 1)
+  expect concert.musicians[0].count == count and concert.musicians[0].entrances.is_empty()
+}

@@ -154,14 +154,15 @@ spec fn tallies_nudges(before: Musician, after: Musician, added: Int) -> Bool {
 
 // **What a barline does to a player.** The count moves by one, or by two for a skip and not at all
 // for a repeat. A slip needs a player who is silent in the new bar, has an entrance to come, and
-// hasn't miscounted since the last one. A copycat's only slip is `copied`, and
-// everyone else's are written in their part.
+// hasn't miscounted since the last one. A copycat's only slip is `copied`, unless that's a skip to
+// their cue or past it. Everyone else's are written in their part.
 pub spec fn crosses_barline(before: Musician, after: Musician, bar: Int, copied: Slip?) -> Bool {
   can_slip = before.bars_to_play <= 1
     and before.entrances.size < before.part.cues.size
     and not before.has_slipped
   due = if before.part.temperament is some(:copycat(_)) {
-    copied
+    is_near = before.part.cues.get(before.entrances.size) is some(cue) and cue - before.count <= 2
+    if copied is some(:skip) and is_near { none } else { copied }
   } else {
     before.part.slips.get(bar)
   }
@@ -212,11 +213,18 @@ pub fn Musician.begin_bar(edit self, bar: Int, copied: Slip? = none) {
   claim crosses_barline(old self, self, bar, copied)
 
   if @bars_to_play > 0 { @bars_to_play -= 1 }
-  due = if @part.leader() is none { @part.slips.get(bar) } else { copied }
+  due = if @part.leader() is none { @part.slips.get(bar) } else { @copyable(copied) }
   @slip_this_bar = if @is_counting() and not @has_slipped { due } else { none }
   @fresh_slip = @slip_this_bar
   if @fresh_slip is not none { @has_slipped = true }
   @move_count(@fresh_slip?.step else 1, bar)
+}
+
+// A copycat lets go of a skip that would take their count to their cue or past it.
+fn Musician.copyable(self, passed_on: Slip?) -> Slip? {
+  slip = try passed_on
+  cue = try @next_cue()
+  if @count + slip.step < cue { slip } else { none }
 }
 
 // Takes an expression to heart, in this true bar and on this beat of the piece.
