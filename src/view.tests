@@ -1034,3 +1034,54 @@ test "a skip that's far from the copycat's cue is copied in the next bar" {
   game.wait(3s)
   expect game.bubble(:oboe) == "(5,7)"
 }
+
+fn Game.face(edit self, instrument: seating.Instrument) -> Text {
+  above_name(@screen(), instrument, 2)
+}
+
+// The gong is shy, and there are 420 ms of the first beat left.
+fn after_glare_at_gong() -> Game {
+  var game = begun(1, :symphony, is_gala: true)
+  game.press(right.repeat(6))
+  game.wait(100ms)
+  game.press("g")
+  game
+}
+
+test "a shy player who reacts to my glare still warns of hiding" {
+  var game = after_glare_at_gong()
+  expect game.face(:gong) == ">(.O.)<"
+  game.wait(419ms)
+  expect game.face(:gong) == ">(.O.)<"
+  game.wait(1ms)
+  expect game.face(:gong) == "_,,,_"
+}
+
+test "the reaction and the warning both show in a pause, and in the count-in after it" {
+  var game = after_glare_at_gong()
+  game.press(" ")
+  game.wait(5s)
+  expect game.help().contains("PAUSED") and game.face(:gong) == ">(.O.)<"
+  game.press(" ")
+  game.wait(449ms)
+  expect game.number_shown() == 4 and game.face(:gong) == ">(.O.)<"
+  game.wait(1ms)
+  expect game.face(:gong) == ">(._.)<"
+}
+
+test "a player's eyes drop on the beat before ducking, partway through a reaction to my nod" {
+  var game = begun(1, :serenade)
+  game.wait(750ms * 13 + 600ms)
+  game.press("n")
+  for (face, time) in [
+    (">(^_^)<", 150ms),
+    (">(.u.)<", 300ms),
+    (">(._.)<", 450ms),
+    ("_,,,_", 750ms),
+  ] {
+    expect game.face(:trumpet) == face
+    game.wait(time - 1ms)
+    expect game.face(:trumpet) == face
+    game.wait(1ms)
+  }
+}
