@@ -167,6 +167,11 @@ fn is_on_cue(player: Musician) -> Bool {
 // Eyes show only on a player who is looking up. They drop on the beat before the player ducks, and
 // the hair stirs on the beat before the player comes back.
 fn head(player: Musician, performance: Concert, gesture: Gesture?) -> (Text, Style) {
+  // **The eyes drop exactly when the player is about to duck or hide,** whatever they've just seen.
+  claim if player.is_looking_up(performance.beat) {
+    has_dropped_eyes(result.0) == player.is_behind_stand(performance.beat + 1)
+  }
+
   if player.is_playing() {
     return ("(-o-)", if is_on_cue(player) { palette.good } else { palette.bad })
   }
@@ -186,6 +191,11 @@ fn head(player: Musician, performance: Concert, gesture: Gesture?) -> (Text, Sty
   }
 
   if performance.has_eye_of(player) { (">{face}<", palette.gold) } else { (face, palette.bright) }
+}
+
+// The eyes are on either side of the mouth, which is in the middle.
+spec fn has_dropped_eyes(face: Str) -> Bool {
+  face.get(face.size / 2 - 1) == some('.') and face.get(face.size / 2 + 1) == some('.')
 }
 
 // A stand shows the bar of the player's next entrance.

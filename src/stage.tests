@@ -221,22 +221,30 @@ fn expect_true_throughout(take current: Show, seed: u64) {
 }
 
 test "every warning comes true, and nobody ducks or returns without one" (piece: Piece, seed: u64) {
+  set_time_limit(120s)
   var rng = random.new(seed)
-  var performance = gala.perform(piece, edit rng)
+  var current = Show(piece, gala.perform(piece, edit rng), is_gala: true)
   for move in erratic.moves(seed, piece.bars) {
-    if move is not :beat {
-      erratic.make(edit performance, move)
-      continue
+    match move {
+      :beat => expect_warning_of_next_beat(edit current)
+      :sweep(direction) => current.concert.sweep(direction)
+      :express(expression) => current.express(expression)
     }
+  }
+}
 
-    before = draw(performance, none).text()
-    performance.next_beat()
+// Plays a beat, and compares it with the faces before it, both during a reaction and after one.
+fn expect_warning_of_next_beat(edit current: Show) {
+  stages = [current.gesture, none].map(gesture => draw(current.concert, gesture).text())
+  current.concert.next_beat()
+  for before in stages {
     lines = before.lines()
-    for player in performance.musicians.filter(player => player.is_counting()) {
+    for player in current.concert.musicians.filter(player => player.is_counting()) {
       face = text_in(lines, player.part.instrument, 0)
-      is_up = player.is_looking_up(performance.beat)
-      if face is "(o_o)" | ">(o_o)<" | `_\|/_` { expect is_up }
-      if face is "(._.)" | ">(._.)<" | "_,,,_" { expect not is_up }
+      if face == "(-o-)" { continue }
+      has_dropped_eyes = face.contains("(.") and face.contains(".)")
+      is_up = player.is_looking_up(current.concert.beat)
+      expect (has_dropped_eyes or face == "_,,,_") == not is_up
     }
   }
 }
