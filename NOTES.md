@@ -9,7 +9,7 @@
 3. Musicians come in when their own count reaches their cue: never before, and they never sit past it.
 4. An entrance is judged against the true bar. Nobody who came in on it is blamed, and I'm only credited with a save if I moved that player's count.
 5. The review accounts for every written entrance, once.
-6. The stage doesn't lie: those shown looking up in my gaze are the ones whom I'd reach. Nor do its warnings of ducking and returning.
+6. The stage doesn't lie: those shown looking up in my gaze are the ones whom I'd reach. Nor do its warnings of ducking and returning. A player who is looking up has dropped eyes exactly when they're about to duck or hide, whatever face they've just seen.
 7. Every ordinary concert can be rescued. Each slip leaves me a clear look at that player alone, before it's too late, unless my own nods or glares have put their count further out.
 8. Pausing wins me no time to conduct, however often I do it.
 9. Every gala can be won from its start. The maestro gets five stars under my rules, with at most three keys a beat, and makes no face about a slip before the beat after it appears.
@@ -26,7 +26,7 @@
 - A slip happens at a barline, at most once in each rest. A rest lasts until the player really comes in, however early or late, and a second slip that falls in it is dropped.
 - In an ordinary concert, after a slip's bar, there are two beats in a row in which that player can be caught alone, even if their earlier slips went unmended. Two such looks may fall together on opposite sides of the stage.
 - Each key press is one expression, with no wait between them.
-- Those who saw an expression react for about half a second, which hides the warning that they're about to duck.
+- Those who saw an expression react for about half a second. A pause keeps the reaction on show.
 - The warnings are about ducking and hiding. A player whose count reaches their cue comes in regardless.
 - The critic's four notes on the stage are those of the latest bars. Within a bar they're in the order of the score, so the top one may not be the newest.
 - An early or late entrance is a solo. One that hasn't been made when the last bar ends is listed as never having come in.

@@ -26,6 +26,7 @@ It needs a UTF-8 terminal of at least 80 by 24. There are three pieces, of about
 | `(._.)` | Still looking up, but ducks on the next beat |
 | `_,,,_` | Behind the stand. The hair stands up a beat before the player returns |
 | `(^_^)`, `(O_O)` | Has just seen your nod, or your glare |
+| `(.u.)`, `(.O.)` | Has just seen your nod, or your glare, and ducks on the next beat |
 | `(-o-)` | Playing, and past helping |
 | `(-_-)` | Has no entrance left |
 
@@ -46,7 +47,8 @@ In the foyer, ← and → (or `a` and `d`) switch between an ordinary concert an
 ## What's proved
 - A nod or a glare moves the count of everyone who is looking up within the gaze by exactly one bar, whatever their temperament. It changes nobody else, and doesn't move the piece. Each row ducks to its own rhythm, and a sweep moves the gaze by one line and does nothing else (src/app.stet, src/concert.stet, src/musician.stet).
 - A keen player never ducks. A shy one hides for the four beats after the one in which they saw a glare, while their row's rhythm runs on, and nothing else makes anybody hide (src/concert.stet, src/musician.stet).
-- A copycat slips only by making their leader's slip, one bar later. They do so unless the leader's count is on the true bar by then, they can't slip themselves, or it's a skip that would take their count to their cue or past it. They then count that bar as usual, and it doesn't use up their one slip (src/concert.stet, src/musician.stet).
+- A player who is looking up is given dropped eyes exactly when they'll be ducking or hiding on the next beat, whatever face they've just seen (src/stage.stet). Putting that face on the screen is only tested.
+ making their leader's slip, one bar later. They do so unless the leader's count is on the true bar by then, they can't slip themselves, or it's a skip that would take their count to their cue or past it. They then count that bar as usual, and it doesn't use up their one slip (src/concert.stet, src/musician.stet).
 - A copied skip never brings a player in on the spot. A copycat who comes in at a barline has counted to their cue from the number before it (src/concert.stet).
 - Counts start on the true bar, and move by themselves only at a barline: by one, by two for a skip, and not at all for a repeat. Nobody slips while playing, or twice between one entrance and the next, whatever the conductor does (src/concert.stet, src/musician.stet).
 - A musician comes in when their own count reaches their cue, never before, and never sits past it. The entrance is recorded with the true bar, and they play for the rest of that bar and two more (src/concert.stet, src/musician.stet).
@@ -67,7 +69,7 @@ The proofs cover each rule by itself. That the game applies it at the right mome
 - On generated seeds, a gala has its share of each temperament, seated by the rules, and a slip that can only be mended by also reaching a keen player whose count is right.
 - The maestro whom you watch conducts as in the rehearsal (see below) and gets five stars, and so does a player who presses the same keys at the same times, three a beat at most. Until the beat after a slip, the maestro's faces are the same as if it weren't written. Your keys, pauses, a small terminal and stalls don't change how it goes.
 - A seed's ordinary concerts are the same as before there were galas, which is tested on three concerts of one seed.
-- The stage doesn't lie. Every face, `>` `<` mark, bubble, stand and temperament is compared with the rules after each move of generated concerts and galas, in which the conductor makes faces at random. In those galas, each warning of ducking or returning is compared with the next beat, for players who are still counting then. The tally and the critic's notes are compared every other bar, and the gaze's light at every aim.
+- The stage doesn't lie. Every face, `>` `<` mark, bubble, stand and temperament is compared with the rules after each move of generated concerts and galas, in which the conductor makes faces at random. In those galas, each warning of ducking or returning is compared with the next beat, with and without a reaction, for players who are still counting then. The tally and the critic's notes are compared every other bar, and the gaze's light at every aim.
 - The review's page prints every save, solo and missed entrance once, and counts the rest. At 80 by 24, each can be scrolled to.
 - Each piece keeps its own tempo. The beat follows just the time in which the concert could be conducted, however often it's paused or the terminal shrinks.
 - Each number of a count-in shows for a beat, after enter, `r`, `m`, a pause or a small terminal. Its box covers nothing, the help line has just the keys that work, and you can't move the maestro's gaze during it. On generated seeds, a concert that's left alone gets the same review with pauses and count-ins as without them.

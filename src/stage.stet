@@ -182,15 +182,19 @@ fn head(player: Musician, performance: Concert, gesture: Gesture?) -> (Text, Sty
     return (if ducks_next { "_,,,_" } else { `_\|/_` }, palette.muted)
   }
 
-  face = if gesture is some(made) and made.reached.has(player.part.instrument) {
-    if made.expression is :nod { "(^_^)" } else { "(O_O)" }
-  } else if ducks_next {
-    "(._.)"
-  } else {
-    "(o_o)"
-  }
-
+  is_reacting = gesture is some(made) and made.reached.has(player.part.instrument)
+  face = upturned_face(if is_reacting { gesture?.expression } else { none }, ducks_next)
   if performance.has_eye_of(player) { (">{face}<", palette.gold) } else { (face, palette.bright) }
+}
+
+// While the eyes are dropped, the mouth alone reacts.
+table upturned_face(seen: Expression?, ducks_next: Bool) -> Str {
+  none         | false => "(o_o)"
+  some(:nod)   | false => "(^_^)"
+  some(:glare) | false => "(O_O)"
+  none         | true  => "(._.)"
+  some(:nod)   | true  => "(.u.)"
+  some(:glare) | true  => "(.O.)"
 }
 
 // The eyes are on either side of the mouth, which is in the middle.

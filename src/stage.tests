@@ -127,8 +127,8 @@ fn face_for(player: Musician, beat: Size, seen: Expression?, glares: Glares) -> 
   }
 
   match seen {
-    some(:nod) => "(^_^)"
-    some(:glare) => "(O_O)"
+    some(:nod) => if ducks_next { "(.u.)" } else { "(^_^)" }
+    some(:glare) => if ducks_next { "(.O.)" } else { "(O_O)" }
     none => if ducks_next { "(._.)" } else { "(o_o)" }
   }
 }
