@@ -1085,3 +1085,82 @@ test "a player's eyes drop on the beat before ducking, partway through a reactio
     game.wait(1ms)
   }
 }
+
+type Interruption = pause | shrink
+
+// Holds the concert for two seconds, and lets it go.
+fn Game.interrupt(edit self, interruption: Interruption) {
+  match interruption {
+    :pause => {
+      @press(" ")
+      @wait(2s)
+      @press(" ")
+    }
+    :shrink => {
+      @resize(60, 20)
+      @wait(2s)
+      @resize(80, 24)
+    }
+  }
+}
+
+fn Game.warns_of_short_beat(edit self) -> Bool { @screen().contains("SHORT BEAT") }
+
+// Sits through a count-in, and returns the numbers that had the warning for all of their beat.
+fn Game.numbers_with_warning(edit self, beat: Duration = 750ms) -> List<Int> {
+  var numbers = List<Int>()
+  for number in [4, 3, 2, 1] {
+    is_warned = @warns_of_short_beat()
+    @wait(beat - 1ms)
+    expect @number_shown() == number and @warns_of_short_beat() == is_warned
+    @wait(1ms)
+    if is_warned { numbers.push(number) }
+  }
+
+  expect @number_shown() is none and not @warns_of_short_beat()
+  numbers
+}
+
+test "I'm warned when I'm counted back in to a beat that's all but over" {
+  var game = begun(2, :serenade)
+  rest_of_beat = each(30ms, 50ms)
+  game.wait(3s - rest_of_beat)
+  game.interrupt(each(Interruption.all))
+  if each(false, true) {
+    game.wait(1600ms)
+    game.interrupt(each(Interruption.all))
+  }
+
+  expect game.numbers_with_warning() == [4, 3, 2, 1]
+  game.wait(rest_of_beat - 1ms)
+  expect game.concert().bar() == 1
+  game.wait(1ms)
+  expect game.concert().bar() == 2
+}
+
+test "a beat is only short if less than half of it is left" {
+  piece = each(program.Piece.all)
+  (gone, is_short) = each((100ms, false), (piece.beat / 2, false), (piece.beat / 2 + 1ms, true))
+  var game = begun(2, piece)
+  game.wait(gone)
+  game.interrupt(each(Interruption.all))
+  expect game.numbers_with_warning(piece.beat).size == if is_short { 4 } else { 0 }
+}
+
+test "an opening count-in has no warning, even if it's started again late in a number" {
+  var game = Game(App.new(2))
+  game.press("\r")
+  if each(false, true) {
+    game.wait(2950ms)
+    game.interrupt(each(Interruption.all))
+  }
+
+  expect game.numbers_with_warning().is_empty()
+}
+
+test "the maestro's count-ins have no warning" {
+  var game = watching(2, 0)
+  game.wait(each(100ms, 180ms, 400ms, 700ms))
+  game.interrupt(each(Interruption.all))
+  expect game.numbers_with_warning().is_empty()
+}
