@@ -1164,3 +1164,25 @@ test "the maestro's count-ins have no warning" {
   game.interrupt(each(Interruption.all))
   expect game.numbers_with_warning().is_empty()
 }
+
+test "I'm warned exactly when the next beat comes within half a beat of the count-in's end" (
+  piece: program.Piece,
+  is_gala: Bool,
+  seed: u64,
+) {
+  set_time_limit(120s)
+  var game = begun(seed, piece, is_gala), rng = random.new(seed)
+  for _ in 0..10 {
+    // A later one of these interruptions falls in the count-in from the one before.
+    for _ in 0..=rng.below(3) {
+      time = Duration.from_ms(rng.below(2000))
+      if rng.chance(0.3) { game.stall(time) } else { game.wait(time) }
+      game.interrupt(if rng.chance(0.5) { :pause } else { :shrink })
+    }
+
+    interrupted = game.concert().beat
+    warned_on = game.numbers_with_warning(piece.beat)
+    game.wait(piece.beat / 2 - 1ms)
+    expect warned_on.size == if game.concert().beat == interrupted { 0 } else { 4 }
+  }
+}
