@@ -11,7 +11,7 @@
 5. The review accounts for every written entrance, once.
 6. The stage doesn't lie: those shown looking up in my gaze are the ones whom I'd reach. Nor do its warnings of ducking and returning. A player who is looking up has dropped eyes exactly when they're about to duck or hide, whatever face they've just seen.
 7. Every ordinary concert can be rescued. Each slip leaves me a clear look at that player alone, before it's too late, unless my own nods or glares have put their count further out.
-8. Pausing wins me no time to conduct, however often I do it.
+8. Pausing wins me no time to conduct, and loses me none, however often I do it.
 9. Every gala can be won from its start. The maestro gets five stars under my rules, with at most three keys a beat, and makes no face about a slip before the beat after it appears.
 10. Nobody's count moves during a count-in, and nobody slips, ducks or comes in.
 11. If I make no sweep or face, a concert gets the review that it would without count-ins.
@@ -40,6 +40,7 @@
 - A count-in is four beats at the piece's tempo, shown as 4, 3, 2, 1, in a box that covers nothing else. The help line offers just the keys that work.
 - Every concert opens with one, whether I began it by enter, `r` or `m`. The players are shown as they'll be on the first beat, and bar 1 then gets all four of its beats.
 - There's another whenever the concert is about to carry on, after a pause or a terminal that was too small. Either of those during a count-in starts it again from 4, and no number shows meanwhile.
+- SHORT BEAT shows from 4 to 1, and again if that count-in is started again. It doesn't show if exactly half of the beat is left, in an opening count-in, or when the maestro conducts.
 - Nods and glares do nothing during a count-in, and aren't kept. Sweeps work only in the opening one, and only if I'm conducting. The maestro presses no key during one.
 - Ctrl-Z and stalls treat its beats like any others, and neither begins a count-in or starts one again. A stall of up to half a beat is made up between its numbers, even for the maestro.
 

@@ -33,7 +33,7 @@ It needs a UTF-8 terminal of at least 80 by 24. There are three pieces, of about
 ## The count-in
 Every concert opens with four beats at its tempo, counted 4, 3, 2, 1 in a box to the right of the front row. The piece waits, so you can read the stage and sweep your gaze to where you'll begin. Nods and glares do nothing yet.
 
-You're also counted in after a pause, or after the terminal was too small. Your gaze stays where it was during that one, so that pausing wins you no time.
+You're also counted in after a pause, or after the terminal was too small. Your gaze stays where it was during that one, so that pausing wins you no time. Only the rest of the interrupted beat follows such a count-in, and not a whole one. If you're conducting and less than half of it is left, the box also says SHORT BEAT: a face that you time by the count-in may land on the next beat.
 
 ## Galas
 In the foyer, ← and → (or `a` and `d`) switch between an ordinary concert and a gala. In a gala some players have a temperament, and waiting for a clear look isn't always enough: you may have to put one player wrong to put another right. Every gala can be won from its start, and the maestro will show you how. It can't always be won from wherever your own conducting has taken it.
@@ -73,6 +73,7 @@ The proofs cover each rule by itself. That the game applies it at the right mome
 - The review's page prints every save, solo and missed entrance once, and counts the rest. At 80 by 24, each can be scrolled to.
 - Each piece keeps its own tempo. The beat follows just the time in which the concert could be conducted, however often it's paused or the terminal shrinks.
 - Each number of a count-in shows for a beat, after enter, `r`, `m`, a pause or a small terminal. Its box covers nothing, the help line has just the keys that work, and you can't move the maestro's gaze during it. On generated seeds, a concert that's left alone gets the same review with pauses and count-ins as without them.
+- The box says SHORT BEAT exactly when you're conducting and the next beat comes less than half a beat after the count-in. That's timed in generated concerts and galas, with pauses, small terminals and stalls.
 - Every key has its effect, on any beat of the piece. The foyer, the advice on the screen, and the review's wording and layout are tested too.
 
 ## What's checked

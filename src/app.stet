@@ -86,6 +86,11 @@ pub fn Show.set_running(edit self, is_running: Bool, now: Duration) {
   @count_in = CountIn(@piece.beat)
 }
 
+// Whether I'm being counted in to less than half of a beat. The maestro needs no warning of that.
+pub fn Show.warns_of_short_beat(self) -> Bool {
+  @count_in is not none and @conductor is :me and @metronome.left < @piece.beat / 2
+}
+
 // Passes a beat of the count-in. After the last, the piece's own metronome starts.
 fn Show.count_down(edit self, now: Duration) {
   edit counting = @count_in else panic("there's no count-in")

@@ -55,7 +55,7 @@ pub fn credit_maestro(edit frame: Frame) {
   frame.put(margin + 4, podium_row, "Conducted by the maestro", palette.gold)
 }
 
-pub fn draw_count_in(edit frame: Frame, number: count_in.Number) {
+pub fn draw_count_in(edit frame: Frame, number: count_in.Number, is_beat_short: Bool) {
   // Reversing it makes a solid block, even on a terminal with no color.
   style = Style { ..palette.gold, reverse: true }
   frame.put(count_in_column, count_in_row, "╔ COUNT-IN ═╗", style)
@@ -63,7 +63,9 @@ pub fn draw_count_in(edit frame: Frame, number: count_in.Number) {
     frame.put(count_in_column, count_in_row + 1 + row, "║    {line}    ║", style)
   }
 
-  frame.put(count_in_column, count_in_row + 4, "╚═══════════╝", style)
+  // The warning goes in the border, since a taller box would cover a tag or the critic.
+  bottom = if is_beat_short { "╚ SHORT BEAT╝" } else { "╚═══════════╝" }
+  frame.put(count_in_column, count_in_row + 4, bottom, style)
 }
 
 fn draw_tally(edit frame: Frame, findings: [Finding]) {

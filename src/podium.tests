@@ -115,6 +115,7 @@ fn expect_true_notes(performance: Concert) {
 
 // Everybody is a copycat here, so the tags spread further than in any gala.
 test "the count-in covers nothing, wherever I look" (seed: u64) {
+  is_beat_short = each(false, true)
   var rng = random.new(seed)
   var performance = Concert.new(44, Instrument.all.map(instrument => {
     near = Instrument.all.filter(other => (other.line - instrument.line).abs() <= 1)
@@ -126,9 +127,9 @@ test "the count-in covers nothing, wherever I look" (seed: u64) {
     var frame = stage.draw(performance, none)
     draw(edit frame, "Trio", performance, none)
     without = frame.text()
-    draw_count_in(edit frame, aim % 4 + 1)
+    draw_count_in(edit frame, aim % 4 + 1, is_beat_short)
     counted = frame.text()
-    expect counted.contains("COUNT-IN")
+    expect counted.contains("COUNT-IN") and counted.contains("SHORT BEAT") == is_beat_short
     for row, line in without.lines() { expect counted.lines()[row].starts_with(line.trim_end()) }
 
     performance.sweep(:right)
@@ -136,16 +137,12 @@ test "the count-in covers nothing, wherever I look" (seed: u64) {
 }
 
 test "the count-in stands out without color, as the only thing that's reversed" {
+  (is_beat_short, bottom) = each((false, "╚═══════════╝"), (true, "╚ SHORT BEAT╝"))
   performance = Concert.new(24, [slipping(:oboe, 5, :skip)])
   var frame = stage.draw(performance, none)
   draw(edit frame, "Trio", performance, none)
-  draw_count_in(edit frame, 4)
+  draw_count_in(edit frame, 4, is_beat_short)
   reversed = frame.runs().flat_map(row => row.filter(run => run.style.reverse))
-  expect reversed.map(run => run.text) == [
-    "╔ COUNT-IN ═╗",
-    "║    █ █    ║",
-    "║    ▀▀█    ║",
-    "║      █    ║",
-    "╚═══════════╝",
-  ]
+  expect reversed.map(run => run.text)
+    == ["╔ COUNT-IN ═╗", "║    █ █    ║", "║    ▀▀█    ║", "║      █    ║", bottom]
 }

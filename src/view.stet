@@ -100,7 +100,7 @@ fn picture_of(current: Show) -> Frame {
   podium.draw(edit picture, title_of(current), current.concert, current.gesture?.expression)
   if current.conductor is :maestro { podium.credit_maestro(edit picture) }
   if not current.is_paused and current.count_in is some(counting) {
-    podium.draw_count_in(edit picture, counting.number)
+    podium.draw_count_in(edit picture, counting.number, current.warns_of_short_beat())
   }
 
   (help, style) = if current.is_paused {
