@@ -728,7 +728,7 @@ test "q quits from every scene" {
     for _ in 0..96 { game.state.next_beat() }
   }
 
-  game.press("q")
+  game.press(each("q", "Q"))
   expect game.session.has_quit()
 }
 
@@ -1185,4 +1185,42 @@ test "I'm warned exactly when the next beat comes within half a beat of the coun
     game.wait(piece.beat / 2 - 1ms)
     expect warned_on.size == if game.concert().beat == interrupted { 0 } else { 4 }
   }
+}
+
+test "with Caps Lock on, I can switch to a gala and back" {
+  var game = Game(App.new(1))
+  game.press("D")
+  expect game.screen().contains("(●) Gala")
+  game.press("A")
+  expect game.screen().contains("(●) Ordinary concert")
+}
+
+test "with Caps Lock on, I can conduct and pause, but make no face in a count-in" {
+  var game = duet()
+  game.press("N")
+  expect game.counts() == [2, 2]
+  game.press("D")
+  expect game.concert().aim == 6
+  game.press("G")
+  expect game.counts() == [1, 2]
+  game.press("A")
+  expect game.concert().aim == 5
+  game.press("P")
+  expect game.help().contains("PAUSED")
+  game.press("P")
+  game.press(each("N", "G"))
+  game.sit_through_count_in()
+  expect game.counts() == [1, 2]
+}
+
+test "with Caps Lock on, I can watch the maestro and then try the gala again" {
+  var game = begun(2, :serenade, is_gala: true)
+  game.skip_to_review()
+  game.press("M")
+  game.sit_through_count_in()
+  game.wait(72s)
+  expect game.screen().contains("★★★★★") and game.screen().contains("Entrances saved: 7")
+  game.press("R")
+  game.sit_through_count_in()
+  expect game.help().contains("↑ nod")
 }
