@@ -1224,3 +1224,39 @@ test "with Caps Lock on, I can watch the maestro and then try the gala again" {
   game.sit_through_count_in()
   expect game.help().contains("↑ nod")
 }
+
+type Screen = foyer | opening | stage | paused | resuming | too_small | review | replay
+
+// A gala's replay is the maestro's.
+fn game_at(screen: Screen, is_gala: Bool) -> Game {
+  var game = Game(App { ..App.new(2), wants_gala: is_gala })
+  if screen is not :foyer { game.press("\r") }
+  if screen is not :opening { game.wait(3s) }
+  match screen {
+    :foyer | :opening | :stage => {}
+    :paused => game.press(" ")
+    :resuming => game.interrupt(:pause)
+    :too_small => game.resize(60, 20)
+    :review => game.skip_to_review()
+    :replay => {
+      game.skip_to_review()
+      game.press(if is_gala { "m" } else { "r" })
+      game.wait(3s)
+    }
+  }
+
+  game
+}
+
+// This has the whole alphabet, so that it covers keys that are added later.
+test "every capital does just what its small letter does, on every screen" {
+  set_time_limit(120s)
+  (screen, is_gala) = (each(Screen.all), each(false, true))
+  for letter in "abcdefghijklmnopqrstuvwxyz".chars {
+    var small = game_at(screen, is_gala), capital = game_at(screen, is_gala)
+    small.press("{letter}")
+    capital.press("{letter.upper_ascii()}")
+    expect capital.session.has_quit() == small.session.has_quit()
+    expect capital.screen() == small.screen() and capital.state.scene == small.state.scene
+  }
+}
