@@ -18,6 +18,8 @@ It needs a UTF-8 terminal of at least 80 by 24. There are three pieces, of about
 | `m` | On a gala's review, has the maestro conduct it while you watch |
 | `q` | Quits |
 
+Capitals do the same, so Caps Lock makes no difference.
+
 | On the stage | What it means |
 |-|-|
 | `(12)+1`, `(10)-1` | A count that's ahead of the true bar, or behind it |
@@ -74,7 +76,7 @@ The proofs cover each rule by itself. That the game applies it at the right mome
 - Each piece keeps its own tempo. The beat follows just the time in which the concert could be conducted, however often it's paused or the terminal shrinks.
 - Each number of a count-in shows for a beat, after enter, `r`, `m`, a pause or a small terminal. Its box covers nothing, the help line has just the keys that work, and you can't move the maestro's gaze during it. On generated seeds, a concert that's left alone gets the same review with pauses and count-ins as without them.
 - The box says SHORT BEAT exactly when you're conducting and the next beat comes less than half a beat after the count-in. That's timed in generated concerts and galas, with pauses, small terminals and stalls.
-- Every key has its effect, on any beat of the piece. The foyer, the advice on the screen, and the review's wording and layout are tested too.
+- Every key has its effect, on any beat of the piece, and every capital does what its small letter does, on every screen. The foyer, the advice on the screen, and the review's wording and layout are tested too.
 
 ## What's checked
 - Every gala can be won from its start. Before one opens, the maestro conducts it out of sight by the real rules, and it's drawn afresh unless that gets five stars. It's also played with no conductor, to count its slips and find a copied one. It's proved that no gala is written without passing both checks (src/gala.stet), but not that the search ends. Over 20,000 seeds of each piece, the longest search took 3 ms.

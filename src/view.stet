@@ -30,7 +30,7 @@ pub fn show(edit state: App) {
     :reviewed(_, _) => read_review(edit state)
   }
 
-  if ui.is_pressed(:char('q')) { ui.quit() }
+  if is_letter_pressed('q') { ui.quit() }
 }
 
 fn choose_piece(edit state: App) {
@@ -47,8 +47,8 @@ fn read_review(edit state: App) {
   credit = if given.conductor is :maestro { ", conducted by the maestro" } else { "" }
   help = if given.is_gala { gala_review_help } else { review_help }
   page(help, () => newspaper.show(title_of(given) + credit, notice))
-  if given.is_gala and ui.is_pressed(:char('m')) { state.play_again(:maestro) }
-  if ui.is_pressed(:char('r')) { state.play_again(:me) }
+  if given.is_gala and is_letter_pressed('m') { state.play_again(:maestro) }
+  if is_letter_pressed('r') { state.play_again(:me) }
   if ui.is_pressed(:enter) { state.scene = :foyer }
 }
 
@@ -132,7 +132,12 @@ fn page(help: Str, children: fn()) {
   })
 }
 
-fn is_pressed(key: Key, letter: Char) -> Bool { ui.is_pressed(key) or ui.is_pressed(:char(letter)) }
+fn is_pressed(key: Key, letter: Char) -> Bool { ui.is_pressed(key) or is_letter_pressed(letter) }
+
+// Caps Lock may be on, so a small letter's capital counts too.
+fn is_letter_pressed(letter: Char) -> Bool {
+  ui.is_pressed(:char(letter)) or ui.is_pressed(:char(letter.upper_ascii()))
+}
 
 fn put_in_middle(edit frame: Frame, picture: Frame) {
   palette.fill(edit frame)
