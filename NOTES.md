@@ -1,7 +1,7 @@
 # Notes
 
 ## Open questions
-- Should I be able to sweep when I'm counted back in, after a pause or a small terminal? For now I can't: pausing would then carry my gaze across the stage in no time, against rule 8. I can sweep in the opening count-in, even one that a pause has started again, since the piece hasn't begun.
+None.
 
 ## Rules that must always hold
 1. A nod or a glare reaches everyone who is looking up within my gaze, whatever their temperament, and nobody else.
@@ -24,13 +24,13 @@
 - Players who are playing, or have no entrance left, aren't looking up and don't slip.
 - A wrong count stays wrong after an entrance, until it's mended. A count can be glared below one. From -10 down, its bubble shows the count alone.
 - A slip happens at a barline, at most once in each rest. A rest lasts until the player really comes in, however early or late, and a second slip that falls in it is dropped.
-- In an ordinary concert, after a slip's bar, there are two beats in a row in which that player can be caught alone, even if their earlier slips went unmended. Two such looks may fall together on opposite sides of the stage.
+- In an ordinary concert, after a slip's bar, there are two beats in a row in which that player can be caught alone, even if their earlier slips went unmended. Two such looks may fall together on opposite sides of the stage, so an ordinary concert isn't promised at the maestro's speed.
 - Each key press is one expression, with no wait between them.
 - Those who saw an expression react for about half a second. A pause keeps the reaction on show.
 - The warnings are about ducking and hiding. A player whose count reaches their cue comes in regardless.
 - The critic's four notes on the stage are those of the latest bars. Within a bar they're in the order of the score, so the top one may not be the newest.
 - An early or late entrance is a solo. One that hasn't been made when the last bar ends is listed as never having come in.
-- Mending my own mistake counts as a save. "(you nodded)" and "(you glared)" look only at the rest before that entrance.
+- Mending my own mistake counts as a save. "(you nodded)" and "(you glared)" look only at the rest before that entrance, and can follow a face that was right when I made it.
 - Five stars means no solos and no missed entrances. Otherwise, one to four follow the share of saves among saves and faults.
 - A pause leaves the stage in view. Nothing can be conducted during it, and the concert waits while the terminal is too small. After a count-in, the beat then carries on from where it stopped.
 - Ctrl-Z stops the beat until the program is resumed. If the machine stalls, no beat is skipped: a delay of up to half a beat is made up, and a longer one puts the rest of the piece back.
@@ -41,7 +41,7 @@
 - Every concert opens with one, whether I began it by enter, `r` or `m`. The players are shown as they'll be on the first beat, and bar 1 then gets all four of its beats.
 - There's another whenever the concert is about to carry on, after a pause or a terminal that was too small. Either of those during a count-in starts it again from 4, and no number shows meanwhile.
 - SHORT BEAT shows from 4 to 1, and again if that count-in is started again. It doesn't show if exactly half of the beat is left, in an opening count-in, or when the maestro conducts.
-- Nods and glares do nothing during a count-in, and aren't kept. Sweeps work only in the opening one, and only if I'm conducting. The maestro presses no key during one.
+- Nods and glares do nothing during a count-in, and aren't kept. Sweeps work only in the opening one, even if it's been started again, and only if I'm conducting. The maestro presses no key during one.
 - Ctrl-Z and stalls treat its beats like any others, and neither begins a count-in or starts one again. A stall of up to half a beat is made up between its numbers, even for the maestro.
 
 ### Galas

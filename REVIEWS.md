@@ -33,3 +33,6 @@ NOTES.md allows this, since the gala can still be won, but a player could be hur
 5. **In a rare gala, mending a leader promptly leads to a solo that mending them late avoids.** With `--seed 5017`, begin an Overture gala, and nod at the Flute on beat 2 of bar 4. That mends its slip before the Trumpet can copy it, as the foyer suggests. The Flute skips in bar 13, and both are behind their stands from beat 2 to the barline. The Trumpet then copies the skip and comes in at once: "Trumpet, 1 bar early for bar 15". Once that skip shows, only a glare within the same beat can stop this, which is sooner than rule 9 asks of the maestro. Leave the Flute until the Trumpet has copied it in bar 5, as the maestro does, and the Trumpet has used its one slip for that rest, and can be saved.
 
    A copied skip made a solo on the spot in about 4% of untouched galas, such as the Serenade with `--seed 107`, in bar 3. Nearly always the leader can be seen first. Both players were out of sight like this in 4 galas of the 60,000: the Overture with seeds 376 and 5017, and the Symphony with 4976 and 15507. Should a gala stay winnable at the maestro's speed for someone who has mended every slip so far?
+
+## Decided since
+The owner has answered all five questions above, and README.md and NOTES.md have the rules. A count-in warns of a short beat (1), dropped eyes show through a reaction (2), and a copycat lets go of a skip to their cue or past it (5). The other two (3 and 4) stay as they are.
