@@ -79,6 +79,6 @@ The proofs cover each rule by itself. That the game applies it at the right mome
 - Every key has its effect, on any beat of the piece, and every capital does what its small letter does, on every screen. The foyer, the advice on the screen, and the review's wording and layout are tested too.
 
 ## What's checked
-- Every gala can be won from its start. Before one opens, the maestro conducts it out of sight by the real rules, and it's drawn afresh unless that gets five stars. It's also played with no conductor, to count its slips and find a copied one. It's proved that no gala is written without passing both checks (src/gala.stet), but not that the search ends. Over 20,000 seeds of each piece, the longest search took 3 ms.
+- Every gala can be won from its start. Before one opens, the maestro conducts it out of sight by the real rules, and it's drawn afresh unless that gets five stars. It's also played with no conductor, to count its slips and find a copied one. It's proved that no gala is written without passing both checks (src/gala.stet), but not that the search ends. Over 20,000 seeds of each piece, the longest search took under 3 ms.
 - A player's cues begin at bar 2 or later and are at least two bars apart, and no beat is played after the last. The proofs rely on these, which are checked as it runs, so a piece that broke one would panic.
 - The program can't read or write files, use the network or run other programs (package.stet). That's checked when it's built.
