@@ -1,4 +1,3 @@
-// A Session runs the view with no terminal.
 import crc
 import random
 import ./concert { Concert }
@@ -6,95 +5,7 @@ import ./erratic
 import ./musician { Part }
 import ./program
 import ./seating
-
-const up = "\x1b[A"
-const down = "\x1b[B"
-const right = "\x1b[C"
-const left = "\x1b[D"
-const escape = "\x1b"
-
-data Game { state: App, session: ui.Session }
-
-fn Game.new(take state: App) -> Game {
-  var game = Game { state, session: ui.Session.new((80, 24)) }
-  _ = game.screen()
-  game
-}
-
-fn Game.screen(edit self) -> Text {
-  @session.render((edit provider) => with ui.View = edit provider { show(edit @state) }).text()
-}
-
-fn Game.press(edit self, keys: Str) {
-  @session.send_keys(keys)
-  _ = @screen()
-}
-
-// As in the real event loop, the view only runs when one of its timers is due, and then at the end.
-fn Game.wait(edit self, time: Duration) {
-  var remaining = time
-  while remaining > 0s {
-    step = min(@session.next_timeout() else remaining, remaining)
-    @session.advance(step)
-    remaining -= step
-    _ = @screen()
-  }
-}
-
-fn Game.resize(edit self, columns: Int, rows: Int) {
-  @session.resize((columns, rows))
-  _ = @screen()
-}
-
-fn Game.concert(self) -> Concert {
-  :on_stage(current) = @state.scene else panic("no concert is under way")
-  current.concert
-}
-
-fn Game.counts(self) -> List<Int> { @concert().musicians.map(player => player.count) }
-
-// Both are in the opening gaze, and the oboe skips a number at bar 2. A beat is 750 ms.
-fn duet() -> Game {
-  oboe = Part { instrument: :oboe, cues: [4], slips: Map.of_pairs([(2, musician.Slip.skip)]) }
-  trumpet = Part { instrument: :trumpet, cues: [4] }
-  game_of(Concert.new(6, [oboe, trumpet]))
-}
-
-// Its opening count-in has just ended.
-fn game_of(take performance: Concert) -> Game {
-  var game = Game(App { ..App.new(1), scene: :on_stage(Show(:serenade, performance)) })
-  game.sit_through_count_in()
-  game
-}
-
-// Expects 4, 3, 2 and 1 for a beat each, and that the concert doesn't move meanwhile.
-fn Game.sit_through_count_in(edit self, beat: Duration = 750ms) {
-  before = @concert()
-  for number in [4, 3, 2, 1] {
-    expect @number_shown() == number
-    @wait(beat - 1ms)
-    expect @number_shown() == number and @concert() == before
-    @wait(1ms)
-  }
-
-  expect @number_shown() is none
-}
-
-// Reads the count-in's number off the screen.
-fn Game.number_shown(edit self) -> Int? {
-  screen = @screen()
-  if not screen.contains("COUNT-IN") { return none }
-  rows = screen.lines().filter_map(line => line.split_text("║").get(1))
-  match rows.map(row => row.trim()).join("/") {
-    "█ █/▀▀█/█" => 4
-    "▀▀█/▀█/▄▄█" => 3
-    "▀▀█/█▀▀/█▄▄" => 2
-    "▄█/█/▄█▄" => 1
-    else => panic("the count-in has no number")
-  }
-}
-
-fn Game.help(edit self) -> Text { copy @screen().lines()[23].trim() }
+import ./view_tests/game { Game, Interruption, down, duet, escape, game_of, left, right, up }
 
 test "the arrows and the letters both sweep, nod and glare" {
   var game = duet()
@@ -324,11 +235,6 @@ fn checksum_of(performance: Concert) -> u32 {
   crc.crc32(0, written)
 }
 
-fn Game.walk_out(edit self) {
-  @press(" ")
-  @press(escape)
-}
-
 test "a seed gives the run of ordinary concerts that it always has" {
   var game = Game(App.new(3)), checksums = List<u32>()
   has_galas_between = each(false, true)
@@ -345,12 +251,6 @@ test "a seed gives the run of ordinary concerts that it always has" {
   }
 
   expect checksums == [2789699529, 2854624015, 2724281217]
-}
-
-// Goes straight to the review, without running the view on the way.
-fn Game.skip_to_review(edit self) {
-  while @state.scene is :on_stage(_) { @state.next_beat() }
-  _ = @screen()
 }
 
 test "r plays the same concert again, whatever I did to it, and the next one is unchanged" {
@@ -942,12 +842,6 @@ test "count-ins and pauses don't change the review of a concert that I leave alo
   expect game.screen() == uncounted.screen()
 }
 
-// The machine stalls, so the view doesn't run until this time is over.
-fn Game.stall(edit self, time: Duration) {
-  @session.advance(time)
-  _ = @screen()
-}
-
 test "a stall on any number of a count-in is made up, unless it's over half a beat" {
   var game = Game(App.new(1))
   (lateness, put_back) = each((30ms, 0ms), (375ms, 0ms), (376ms, 376ms), (10s, 10s))
@@ -989,26 +883,6 @@ fn begun(seed: u64, piece: program.Piece, is_gala: Bool = false) -> Game {
   game
 }
 
-// Reads what's drawn this many rows above a player's name.
-fn above_name(screen: Str, instrument: seating.Instrument, rows_up: Int) -> Text {
-  name_row = match instrument.row {
-    :back => 5
-    :middle => 10
-    :front => 15
-  }
-
-  lines = screen.lines()
-  column = lines[name_row].cut_text(instrument.title).0.char_count() + instrument.title.size / 2
-  cells = lines[name_row - rows_up].replace("·", " ").pad_end(80).char_list()
-  var text = ""
-  for cell in cells[column - 4..column + 4] { text.push_char(cell) }
-  copy text.trim()
-}
-
-fn Game.bubble(edit self, instrument: seating.Instrument) -> Text {
-  above_name(@screen(), instrument, 3)
-}
-
 test "a copycat whose leader I mended early doesn't skip into a solo later" {
   var game = begun(5017, :overture, is_gala: true)
   bar = 650ms * 4
@@ -1033,10 +907,6 @@ test "a skip that's far from the copycat's cue is copied in the next bar" {
   expect game.bubble(:trumpet) == "(4,6)" and game.bubble(:oboe) == "(5)"
   game.wait(3s)
   expect game.bubble(:oboe) == "(5,7)"
-}
-
-fn Game.face(edit self, instrument: seating.Instrument) -> Text {
-  above_name(@screen(), instrument, 2)
 }
 
 // The gong is shy, and there are 420 ms of the first beat left.
@@ -1085,26 +955,6 @@ test "a player's eyes drop on the beat before ducking, partway through a reactio
     game.wait(1ms)
   }
 }
-
-type Interruption = pause | shrink
-
-// Holds the concert for two seconds, and lets it go.
-fn Game.interrupt(edit self, interruption: Interruption) {
-  match interruption {
-    :pause => {
-      @press(" ")
-      @wait(2s)
-      @press(" ")
-    }
-    :shrink => {
-      @resize(60, 20)
-      @wait(2s)
-      @resize(80, 24)
-    }
-  }
-}
-
-fn Game.warns_of_short_beat(edit self) -> Bool { @screen().contains("SHORT BEAT") }
 
 // Sits through a count-in, and returns the numbers that had the warning for all of their beat.
 fn Game.numbers_with_warning(edit self, beat: Duration = 750ms) -> List<Int> {

@@ -1,0 +1,155 @@
+// A helper for the view's tests: the whole game, which a Session runs with no terminal.
+import extra/term_ui as ui
+import /src/app { App, Show }
+import /src/concert { Concert }
+import /src/musician { Part }
+import /src/seating { Instrument }
+import /src/view
+
+pub const up = "\x1b[A"
+pub const down = "\x1b[B"
+pub const right = "\x1b[C"
+pub const left = "\x1b[D"
+pub const escape = "\x1b"
+
+pub data Game { state: App, session: ui.Session }
+
+pub fn Game.new(take state: App) -> Game {
+  var game = Game { state, session: ui.Session.new((80, 24)) }
+  _ = game.screen()
+  game
+}
+
+// Its opening count-in has just ended.
+pub fn game_of(take performance: Concert) -> Game {
+  var game = Game(App { ..App.new(1), scene: :on_stage(Show(:serenade, performance)) })
+  game.sit_through_count_in()
+  game
+}
+
+// Both are in the opening gaze, and the oboe skips a number at bar 2. A beat is 750 ms.
+pub fn duet() -> Game {
+  oboe = Part { instrument: :oboe, cues: [4], slips: Map.of_pairs([(2, musician.Slip.skip)]) }
+  trumpet = Part { instrument: :trumpet, cues: [4] }
+  game_of(Concert.new(6, [oboe, trumpet]))
+}
+
+pub fn Game.press(edit self, keys: Str) {
+  @session.send_keys(keys)
+  _ = @screen()
+}
+
+pub fn Game.resize(edit self, columns: Int, rows: Int) {
+  @session.resize((columns, rows))
+  _ = @screen()
+}
+
+// As in the real event loop, the view only runs when one of its timers is due, and then at the end.
+pub fn Game.wait(edit self, time: Duration) {
+  var remaining = time
+  while remaining > 0s {
+    step = min(@session.next_timeout() else remaining, remaining)
+    @session.advance(step)
+    remaining -= step
+    _ = @screen()
+  }
+}
+
+// The machine stalls, so the view doesn't run until this time is over.
+pub fn Game.stall(edit self, time: Duration) {
+  @session.advance(time)
+  _ = @screen()
+}
+
+// Expects 4, 3, 2 and 1 for a beat each, and that the concert doesn't move meanwhile.
+pub fn Game.sit_through_count_in(edit self, beat: Duration = 750ms) {
+  before = @concert()
+  for number in [4, 3, 2, 1] {
+    expect @number_shown() == number
+    @wait(beat - 1ms)
+    expect @number_shown() == number and @concert() == before
+    @wait(1ms)
+  }
+
+  expect @number_shown() is none
+}
+
+// Goes straight to the review, without running the view on the way.
+pub fn Game.skip_to_review(edit self) {
+  while @state.scene is :on_stage(_) { @state.next_beat() }
+  _ = @screen()
+}
+
+pub fn Game.walk_out(edit self) {
+  @press(" ")
+  @press(escape)
+}
+
+pub type Interruption = pause | shrink
+
+// Holds the concert for two seconds, and lets it go.
+pub fn Game.interrupt(edit self, interruption: Interruption) {
+  match interruption {
+    :pause => {
+      @press(" ")
+      @wait(2s)
+      @press(" ")
+    }
+    :shrink => {
+      @resize(60, 20)
+      @wait(2s)
+      @resize(80, 24)
+    }
+  }
+}
+
+pub fn Game.concert(self) -> Concert {
+  :on_stage(current) = @state.scene else panic("no concert is under way")
+  current.concert
+}
+
+pub fn Game.counts(self) -> List<Int> { @concert().musicians.map(player => player.count) }
+
+pub fn Game.screen(edit self) -> Text {
+  @session.render((edit provider) => with ui.View = edit provider { view.show(edit @state) }).text()
+}
+
+pub fn Game.help(edit self) -> Text { copy @screen().lines()[23].trim() }
+
+// Reads the count-in's number off the screen.
+pub fn Game.number_shown(edit self) -> Int? {
+  screen = @screen()
+  if not screen.contains("COUNT-IN") { return none }
+  rows = screen.lines().filter_map(line => line.split_text("║").get(1))
+  match rows.map(row => row.trim()).join("/") {
+    "█ █/▀▀█/█" => 4
+    "▀▀█/▀█/▄▄█" => 3
+    "▀▀█/█▀▀/█▄▄" => 2
+    "▄█/█/▄█▄" => 1
+    else => panic("the count-in has no number")
+  }
+}
+
+pub fn Game.warns_of_short_beat(edit self) -> Bool { @screen().contains("SHORT BEAT") }
+
+pub fn Game.bubble(edit self, instrument: Instrument) -> Text {
+  above_name(@screen(), instrument, 3)
+}
+
+pub fn Game.face(edit self, instrument: Instrument) -> Text { above_name(@screen(), instrument, 2) }
+
+// Reads what's drawn this many rows above a player's name.
+fn above_name(screen: Str, instrument: Instrument, rows_up: Int) -> Text {
+  name_row = match instrument.row {
+    :back => 5
+    :middle => 10
+    :front => 15
+  }
+
+  lines = screen.lines()
+  column = lines[name_row].cut_text(instrument.title).0.char_count() + instrument.title.size / 2
+  cells = lines[name_row - rows_up].replace("·", " ").pad_end(80).char_list()
+  var text = ""
+  for cell in cells[column - 4..column + 4] { text.push_char(cell) }
+  copy text.trim()
+}
