@@ -3,9 +3,9 @@ import random
 import ./concert { Concert }
 import ./erratic
 import ./musician { Part }
-import ./program
+import ./program { Piece }
 import ./seating
-import ./view_tests/game { Game, Interruption, down, duet, escape, game_of, left, right, up }
+import ./view_tests/game { Game, Interruption, down, duet, enter, escape, left, right, up }
 
 test "the arrows and the letters both sweep, nod and glare" {
   var game = duet()
@@ -29,9 +29,9 @@ test "the beat keeps time, whatever keys are pressed" {
 }
 
 test "each piece is played at its own tempo, and for its own length" {
-  (place, beat, bars) = each((0, 750ms, 24), (1, 650ms, 34), (2, 520ms, 44))
-  var game = Game(App.new(1))
-  game.press(down.repeat(place) + each("\r", right + "\r"))
+  (piece, beat, bars) =
+    each((Piece.serenade, 750ms, 24), (Piece.overture, 650ms, 34), (Piece.symphony, 520ms, 44))
+  var game = Game.opened(1, piece, is_gala: each(false, true))
   game.sit_through_count_in(beat)
   for beats in 0..4 * bars {
     game.wait(beat - 1ms)
@@ -39,8 +39,8 @@ test "each piece is played at its own tempo, and for its own length" {
     game.wait(1ms)
   }
 
-  expect game.state.scene is :reviewed(given, _) and given.piece == program.Piece.all[place]
-  expect game.screen().contains(program.Piece.all[place].title)
+  expect game.state.scene is :reviewed(given, _) and given.piece == piece
+  expect game.screen().contains(piece.title)
 }
 
 test "keys that arrive together are one expression each" {
@@ -56,7 +56,7 @@ test "every key has its effect, from the first beat of a concert to the last" (s
     Part { instrument, cues: [2 + rng.below(30)] }
   }))
 
-  var game = game_of(expected)
+  var game = Game.playing(expected)
   on_last_beat: List<erratic.Move> = [:express(:glare), :express(:nod)]
   for move in erratic.moves(seed, expected.last_bar) + on_last_beat {
     erratic.make(edit expected, move)
@@ -100,8 +100,7 @@ test "those who saw an expression react for a moment" {
 }
 
 test "the screen shows the whole stage as it is now, and nothing covers it" {
-  var game = Game(App.new(1))
-  game.press(down.repeat(2) + each("\r", right + "\r"))
+  var game = Game.opened(1, :symphony, is_gala: each(false, true))
   game.sit_through_count_in(520ms)
   for keys in ["", "g", "dd", "n", "aaaaaa", "nnn", "g", " "] {
     game.wait(1300ms)
@@ -143,7 +142,7 @@ test "a glare that's aimed past the trumpet saves the oboe" {
 test "a long review scrolls to its end" {
   slips = Map.of_pairs([(2, musician.Slip.repeat)])
   parts = seating.Instrument.all.map(instrument => Part { instrument, cues: [2, 6], slips })
-  var game = game_of(Concert.new(6, parts))
+  var game = Game.playing(Concert.new(6, parts))
   game.wait(18s)
   expect game.screen().contains("Solos nobody ordered: 18")
   expect not game.screen().contains("Never came in")
@@ -154,11 +153,10 @@ test "a long review scrolls to its end" {
 
 test "every entrance of a symphony can be scrolled to on the smallest screen" (seed: u64) {
   set_time_limit(120s)
-  var game = Game(App.new(seed))
-  game.press(down.repeat(2) + "\r")
+  var game = Game.opened(seed, :symphony)
   var performance = game.concert()
   for move in erratic.moves(seed, performance.last_bar) { erratic.make(edit performance, move) }
-  game = game_of(performance)
+  game = Game.playing(performance)
   game.wait(750ms)
 
   var seen = ""
@@ -186,41 +184,40 @@ test "every entrance of a symphony can be scrolled to on the smallest screen" (s
 }
 
 test "the foyer explains the stage, and begins the piece that's chosen" {
-  var game = Game(App.new(1))
+  var game = Game.in_foyer(1)
   expect game.screen().contains("ALL of these think you mean them.")
   expect game.screen().contains("> Serenade for Eight Worriers")
-  game.press(down.repeat(5) + "\r")
+  game.press(down.repeat(5) + enter)
   expect game.screen().contains("The Uncountable Symphony") and game.counts().size == 18
 }
 
 test "the advice on the screen names the keys that mend a count" {
-  var game = Game(App.new(1))
+  var game = Game.in_foyer(1)
   expect game.screen().contains("(12)+1  skipped a number. Glare (↓ or g)")
   expect game.screen().contains("(10)-1  repeated a number. Nod (↑ or n)")
-  game.press("\r")
+  game.open(:serenade)
   game.sit_through_count_in()
   expect game.screen().contains("↑ nod: count +1    ↓ glare: count -1")
 }
 
 test "the foyer and the stage both give the size of the piece" {
   (place, players, bars) = each((0, 8, 24), (1, 12, 34), (2, 18, 44))
-  var game = Game(App.new(1))
+  var game = Game.in_foyer(1)
   game.press(down.repeat(place))
-  chosen = "> {program.Piece.all[place].title}"
+  chosen = "> {Piece.all[place].title}"
   expect game.screen()
     .lines()
     .any(row => row.contains(chosen) and row.contains(" {players} players"))
-  game.press("\r")
+  game.press(enter)
   expect game.counts().size == players and game.screen().contains("of {bars}")
 }
 
 test "after the review, the next concert is a new one" {
-  var game = Game(App.new(1))
-  game.press("\r")
+  var game = Game.opened(1, :serenade)
   first = game.concert()
   for _ in 0..first.last_bar * 4 { game.state.next_beat() }
   expect game.screen().contains("S E M I Q U A V E R")
-  game.press("\r\r")
+  game.press(enter + enter)
   expect game.concert().beat == 0 and game.concert() != first
 }
 
@@ -236,16 +233,15 @@ fn checksum_of(performance: Concert) -> u32 {
 }
 
 test "a seed gives the run of ordinary concerts that it always has" {
-  var game = Game(App.new(3)), checksums = List<u32>()
+  var game = Game.in_foyer(3), checksums = List<u32>()
   has_galas_between = each(false, true)
-  for choice in ["", down + down, up] {
+  for piece in [Piece.serenade, :symphony, :overture] {
     if has_galas_between {
-      game.press("d\r")
+      game.open(Piece.all[game.state.selected], is_gala: true)
       game.walk_out()
-      game.press("a")
     }
 
-    game.press(choice + "\r")
+    game.open(piece)
     checksums.push(checksum_of(game.concert()))
     game.walk_out()
   }
@@ -254,8 +250,7 @@ test "a seed gives the run of ordinary concerts that it always has" {
 }
 
 test "r plays the same concert again, whatever I did to it, and the next one is unchanged" {
-  var game = Game(App.new(3)), without_replay = Game(App.new(3))
-  game.press("\r")
+  var game = Game.opened(3, :serenade)
   first = game.concert()
   game.sit_through_count_in()
   game.press("gdrdnnn")
@@ -272,16 +267,16 @@ test "r plays the same concert again, whatever I did to it, and the next one is 
   game.wait(1ms)
   expect game.concert().beat == 1
   game.skip_to_review()
-  game.press("\r\r")
+  game.press(enter + enter)
 
-  without_replay.press("\r")
+  var without_replay = Game.opened(3, :serenade)
   without_replay.skip_to_review()
-  without_replay.press("\r\r")
+  without_replay.press(enter + enter)
   expect game.concert() == without_replay.concert()
 }
 
 test "any sideways key switches to a gala and back, and a gala's temperaments are explained" {
-  var game = Game(App.new(1))
+  var game = Game.in_foyer(1)
   ordinary = game.screen()
   expect ordinary.contains("(●) Ordinary concert    ( ) Gala") and not ordinary.contains("keen")
   game.press(each(left, right, "a", "d"))
@@ -304,12 +299,12 @@ test "any sideways key switches to a gala and back, and a gala's temperaments ar
 
 test "the stage and the review say whether it's a gala, and the foyer keeps my choice" {
   (place, is_gala) = (each(0, 1, 2), each(false, true))
-  var game = Game(App.new(1))
+  var game = Game.in_foyer(1)
   game.press(down.repeat(place) + if is_gala { right } else { "" })
   foyer_before = game.screen()
-  game.press("\r")
+  game.press(enter)
   first = game.concert()
-  title = "Gala: {program.Piece.all[place].title}"
+  title = "Gala: {Piece.all[place].title}"
   for _ in 0..2 {
     expect game.concert() == first and game.screen().contains(title) == is_gala
     for tag in ["keen", "shy", "="] {
@@ -322,26 +317,15 @@ test "the stage and the review say whether it's a gala, and the foyer keeps my c
   }
 
   game.skip_to_review()
-  game.press("\r")
+  game.press(enter)
   expect game.screen() == foyer_before
-  game.press("\r")
+  game.press(enter)
   expect game.concert() != first and game.screen().contains(title) == is_gala
-}
-
-// Returns a game in which the maestro is about to begin a gala that I've let go by.
-fn watching(seed: u64, place: Size) -> Game {
-  var game = Game(App.new(seed))
-  game.press(down.repeat(place) + right + "\r")
-  game.skip_to_review()
-  game.press("m")
-  game.sit_through_count_in(program.Piece.all[place].beat)
-  game
 }
 
 test "I lose a gala, watch the maestro win it, and get my own review again" {
   set_time_limit(120s)
-  var game = Game(App.new(6))
-  game.press(down + down + right + "\r")
+  var game = Game.opened(6, :symphony, is_gala: true)
   gala = game.concert()
   game.sit_through_count_in(520ms)
   game.wait(520ms * 176)
@@ -383,16 +367,17 @@ test "I lose a gala, watch the maestro win it, and get my own review again" {
 }
 
 test "after the maestro, r gives me the podium, and the next gala is unchanged" {
-  var game = watching(1, 0), without_replays = Game(App.new(1))
+  var game = Game.opened(1, :serenade, is_gala: true)
+  game.watch_maestro()
   game.skip_to_review()
   game.press("rd")
   expect game.concert().aim == 6
   game.skip_to_review()
-  game.press("\r\r")
+  game.press(enter + enter)
 
-  without_replays.press(right + "\r")
+  var without_replays = Game.opened(1, :serenade, is_gala: true)
   without_replays.skip_to_review()
-  without_replays.press("\r\r")
+  without_replays.press(enter + enter)
   expect game.concert() == without_replays.concert() and not game.screen().contains("maestro")
 }
 
@@ -414,11 +399,14 @@ fn key_between(before: Concert, after: Concert) -> Text? {
 }
 
 test "by pressing the maestro's keys, three a beat at most, I see the same and get five stars" (
-  piece: program.Piece,
+  piece: Piece,
   seed: u64,
 ) {
   set_time_limit(120s)
-  var shown = watching(seed, Int(piece)), mine = watching(seed, Int(piece))
+  var shown = Game.opened(seed, piece, is_gala: true)
+  var mine = Game.opened(seed, piece, is_gala: true)
+  shown.watch_maestro(piece.beat)
+  mine.watch_maestro(piece.beat)
   mine.skip_to_review()
   mine.press("r")
   mine.sit_through_count_in(piece.beat)
@@ -454,7 +442,10 @@ test "whatever I do meanwhile, the maestro keeps to the time in which I could ha
   steps: List<(Delay, Meddling)>,
 ) {
   set_time_limit(120s)
-  var game = watching(seed, 0), undisturbed = watching(seed, 0)
+  var game = Game.opened(seed, :serenade, is_gala: true)
+  var undisturbed = Game.opened(seed, :serenade, is_gala: true)
+  game.watch_maestro()
+  undisturbed.watch_maestro()
   for (delay, meddling) in steps.first_items(20) {
     // Twenty of these have to fit in the Serenade.
     time = if delay.time < 3s { delay.time * 2 } else { delay.time }
@@ -480,7 +471,8 @@ test "whatever I do meanwhile, the maestro keeps to the time in which I could ha
 }
 
 test "the maestro misses no key when the machine stalls, and still wins" {
-  var game = watching(2, 0), ticks = 0
+  var game = Game.opened(2, :serenade, is_gala: true), ticks = 0
+  game.watch_maestro()
   while game.state.scene is :on_stage(_) {
     game.session.advance(3s)
     _ = game.screen()
@@ -491,7 +483,8 @@ test "the maestro misses no key when the machine stalls, and still wins" {
 }
 
 test "I can walk out on the maestro, or quit" {
-  var game = watching(1, 0)
+  var game = Game.opened(1, :serenade, is_gala: true)
+  game.watch_maestro()
   game.wait(10s)
   if each(false, true) {
     game.walk_out()
@@ -554,7 +547,7 @@ table Delay | time: Duration {
 }
 
 test "the beat follows just the time in which I could conduct" (steps: List<(Delay, Stall)>) {
-  var game = game_of(Concert.new(99, [])), is_paused = false, fits = true, conducted = 0ms
+  var game = Game.playing(Concert.new(99, [])), is_paused = false, fits = true, conducted = 0ms
   var count_in_left = 0ms, aim = 5
   for (delay, stall) in steps.first_items(40) {
     game.wait(delay.time)
@@ -621,8 +614,8 @@ test "the concert waits while the terminal is too small" {
 }
 
 test "q quits from every scene" {
-  var game = Game(App.new(1))
-  game.press(each("", "\r", "\r ", "\r  "))
+  var game = Game.in_foyer(1)
+  game.press(each("", enter, enter + " ", enter + "  "))
   game.wait(each(0s, 4s))
   if each(false, true) {
     for _ in 0..96 { game.state.next_beat() }
@@ -635,9 +628,8 @@ test "q quits from every scene" {
 type Move = key(u8) | beats(u8) | wait(Delay) | resize(u8, u8)
 
 test "any keys can be pressed at any time, on a screen of any size" (seed: u64, moves: List<Move>) {
-  keys: List<Text> = [up, down, left, right, " ", "\r", escape, "\t", "r", "m"]
-  var game = Game(App.new(seed))
-  game.press(each("\r", right + "\r"))
+  keys: List<Text> = [up, down, left, right, " ", enter, escape, "\t", "r", "m"]
+  var game = Game.opened(seed, :serenade, is_gala: each(false, true))
   game.wait(if seed % 2 == 0 { 3s } else { 0s })
   for move in moves.first_items(30) {
     match move {
@@ -648,14 +640,14 @@ test "any keys can be pressed at any time, on a screen of any size" (seed: u64, 
     }
 
     _ = game.screen()
-    expect game.state.selected < program.Piece.all.size
+    expect game.state.selected < Piece.all.size
   }
 }
 
 test "the Serenade is counted in, has bar 2 at six seconds and is reviewed at 75" {
-  var game = Game(App.new(1))
+  var game = Game.in_foyer(1)
   game.wait(1234ms)
-  game.press("\r")
+  game.open(:serenade)
   expect game.screen().count("(1)") == 8
   game.sit_through_count_in()
   game.wait(2999ms)
@@ -669,8 +661,7 @@ test "the Serenade is counted in, has bar 2 at six seconds and is reviewed at 75
 }
 
 test "in the opening count-in I can sweep, but faces do nothing and aren't kept" {
-  var game = Game(App.new(u64(each(1..=5))))
-  game.press("\r")
+  var game = Game.opened(u64(each(1..=5)), :serenade)
   for keys in [right.repeat(3), "nn", "g", up + down + down] {
     game.wait(749ms)
     game.press(keys)
@@ -681,13 +672,12 @@ test "in the opening count-in I can sweep, but faces do nothing and aren't kept"
 
   begun = game.concert()
   expect game.number_shown() is none and begun.beat == 0 and game.screen().count("(1)") == 8
-  seated = program.Piece.serenade.instruments()
+  seated = Piece.serenade.instruments()
   expect seated.filter(seat => seating.is_in_gaze(seat.line, begun.aim)) == [:tuba, :cello]
 }
 
 test "a gala, its maestro and its replay are counted in, and reviewed as they always were" {
-  var game = Game(App.new(2))
-  game.press(right + "\r")
+  var game = Game.opened(2, :serenade, is_gala: true)
   game.sit_through_count_in()
   game.wait(72s)
   for total in ["saved: 0", "nobody ordered: 10", "needed no help: 6"] {
@@ -703,8 +693,7 @@ test "a gala, its maestro and its replay are counted in, and reviewed as they al
 }
 
 test "I can't move the maestro's gaze in the count-in" {
-  var game = Game(App.new(2))
-  game.press(right + "\r")
+  var game = Game.opened(2, :serenade, is_gala: true)
   gala = game.concert()
   game.skip_to_review()
   game.press("mddn" + right)
@@ -714,8 +703,7 @@ test "I can't move the maestro's gaze in the count-in" {
 }
 
 test "after a pause in bar 5 of the Overture, I'm counted in and the beat carries on" {
-  var game = Game(App.new(1))
-  game.press(down + "\r")
+  var game = Game.opened(1, :overture)
   game.sit_through_count_in(650ms)
   game.wait(650ms * 17 + 200ms)
   game.press(" ")
@@ -743,9 +731,9 @@ test "after a pause in bar 5 of the Overture, I'm counted in and the beat carrie
 }
 
 test "a pause starts the opening count-in again, and I can walk out of it" {
-  var game = Game(App.new(1))
+  var game = Game.in_foyer(1)
   pause = each(" ", "p")
-  game.press("\r")
+  game.press(enter)
   game.wait(1600ms)
   game.press(escape)
   expect game.number_shown() == 2
@@ -758,8 +746,7 @@ test "a pause starts the opening count-in again, and I can walk out of it" {
 }
 
 test "an opening count-in that's started again still lets me sweep, and leaves bar 1 whole" {
-  var game = Game(App.new(1))
-  game.press("\r")
+  var game = Game.opened(1, :serenade)
   game.wait(2999ms)
   if each(false, true) {
     game.press("  ")
@@ -825,14 +812,13 @@ test "a reaction from before a pause is over by the time that I'm counted back i
 }
 
 test "count-ins and pauses don't change the review of a concert that I leave alone" (
-  piece: program.Piece,
+  piece: Piece,
   is_gala: Bool,
   seed: u64,
 ) {
   set_time_limit(120s)
-  var state = App { ..App.new(seed), selected: Int(piece), wants_gala: is_gala }
-  state.begin_concert()
-  var game = Game(state), uncounted = Game(state), rng = random.new(seed)
+  var game = Game.opened(seed, piece, is_gala), rng = random.new(seed)
+  var uncounted = Game.opened(seed, piece, is_gala)
   uncounted.skip_to_review()
   while game.state.scene is :on_stage(_) {
     game.press("  ")
@@ -843,10 +829,10 @@ test "count-ins and pauses don't change the review of a concert that I leave alo
 }
 
 test "a stall on any number of a count-in is made up, unless it's over half a beat" {
-  var game = Game(App.new(1))
+  var game = Game.in_foyer(1)
   (lateness, put_back) = each((30ms, 0ms), (375ms, 0ms), (376ms, 376ms), (10s, 10s))
   passed = each(0..4)
-  game.press("\r")
+  game.press(enter)
   game.wait(750ms * passed)
   game.stall(750ms + lateness)
   expect game.number_shown() == if passed < 3 { 3 - passed } else { none }
@@ -875,16 +861,9 @@ test "a stall begins no count-in" {
   expect game.number_shown() is none and game.concert().beat == 1
 }
 
-// Returns a game in which the first concert of this seed has just been counted in.
-fn begun(seed: u64, piece: program.Piece, is_gala: Bool = false) -> Game {
-  var game = Game(App.new(seed))
-  game.press(down.repeat(Int(piece)) + if is_gala { right + "\r" } else { "\r" })
-  game.sit_through_count_in(piece.beat)
-  game
-}
-
 test "a copycat whose leader I mended early doesn't skip into a solo later" {
-  var game = begun(5017, :overture, is_gala: true)
+  var game = Game.opened(5017, :overture, is_gala: true)
+  game.sit_through_count_in(650ms)
   bar = 650ms * 4
   game.press(left + left)
   game.wait(bar * 3 + 650ms)
@@ -902,7 +881,8 @@ test "a copycat whose leader I mended early doesn't skip into a solo later" {
 }
 
 test "a skip that's far from the copycat's cue is copied in the next bar" {
-  var game = begun(2, :serenade, is_gala: true)
+  var game = Game.opened(2, :serenade, is_gala: true)
+  game.sit_through_count_in()
   game.wait(3s * 4)
   expect game.bubble(:trumpet) == "(4,6)" and game.bubble(:oboe) == "(5)"
   game.wait(3s)
@@ -911,7 +891,8 @@ test "a skip that's far from the copycat's cue is copied in the next bar" {
 
 // The gong is shy, and there are 420 ms of the first beat left.
 fn after_glare_at_gong() -> Game {
-  var game = begun(1, :symphony, is_gala: true)
+  var game = Game.opened(1, :symphony, is_gala: true)
+  game.sit_through_count_in(520ms)
   game.press(right.repeat(6))
   game.wait(100ms)
   game.press("g")
@@ -940,7 +921,8 @@ test "the reaction and the warning both show in a pause, and in the count-in aft
 }
 
 test "a player's eyes drop on the beat before ducking, partway through a reaction to my nod" {
-  var game = begun(1, :serenade)
+  var game = Game.opened(1, :serenade)
+  game.sit_through_count_in()
   game.wait(750ms * 13 + 600ms)
   game.press("n")
   for (face, time) in [
@@ -972,7 +954,8 @@ fn Game.numbers_with_warning(edit self, beat: Duration = 750ms) -> List<Int> {
 }
 
 test "I'm warned when I'm counted back in to a beat that's all but over" {
-  var game = begun(2, :serenade)
+  var game = Game.opened(2, :serenade)
+  game.sit_through_count_in()
   rest_of_beat = each(30ms, 50ms)
   game.wait(3s - rest_of_beat)
   game.interrupt(each(Interruption.all))
@@ -989,17 +972,17 @@ test "I'm warned when I'm counted back in to a beat that's all but over" {
 }
 
 test "a beat is only short if less than half of it is left" {
-  piece = each(program.Piece.all)
+  piece = each(Piece.all)
   (gone, is_short) = each((100ms, false), (piece.beat / 2, false), (piece.beat / 2 + 1ms, true))
-  var game = begun(2, piece)
+  var game = Game.opened(2, piece)
+  game.sit_through_count_in(piece.beat)
   game.wait(gone)
   game.interrupt(each(Interruption.all))
   expect game.numbers_with_warning(piece.beat).size == if is_short { 4 } else { 0 }
 }
 
 test "an opening count-in has no warning, even if it's started again late in a number" {
-  var game = Game(App.new(2))
-  game.press("\r")
+  var game = Game.opened(2, :serenade)
   if each(false, true) {
     game.wait(2950ms)
     game.interrupt(each(Interruption.all))
@@ -1009,19 +992,21 @@ test "an opening count-in has no warning, even if it's started again late in a n
 }
 
 test "the maestro's count-ins have no warning" {
-  var game = watching(2, 0)
+  var game = Game.opened(2, :serenade, is_gala: true)
+  game.watch_maestro()
   game.wait(each(100ms, 180ms, 400ms, 700ms))
   game.interrupt(each(Interruption.all))
   expect game.numbers_with_warning().is_empty()
 }
 
 test "I'm warned exactly when the next beat comes within half a beat of the count-in's end" (
-  piece: program.Piece,
+  piece: Piece,
   is_gala: Bool,
   seed: u64,
 ) {
   set_time_limit(120s)
-  var game = begun(seed, piece, is_gala), rng = random.new(seed)
+  var game = Game.opened(seed, piece, is_gala), rng = random.new(seed)
+  game.sit_through_count_in(piece.beat)
   for _ in 0..10 {
     // A later one of these interruptions falls in the count-in from the one before.
     for _ in 0..=rng.below(3) {
@@ -1038,7 +1023,7 @@ test "I'm warned exactly when the next beat comes within half a beat of the coun
 }
 
 test "with Caps Lock on, I can switch to a gala and back" {
-  var game = Game(App.new(1))
+  var game = Game.in_foyer(1)
   game.press("D")
   expect game.screen().contains("(●) Gala")
   game.press("A")
@@ -1064,7 +1049,8 @@ test "with Caps Lock on, I can conduct and pause, but make no face in a count-in
 }
 
 test "with Caps Lock on, I can watch the maestro and then try the gala again" {
-  var game = begun(2, :serenade, is_gala: true)
+  var game = Game.opened(2, :serenade, is_gala: true)
+  game.sit_through_count_in()
   game.skip_to_review()
   game.press("M")
   game.sit_through_count_in()
@@ -1077,25 +1063,23 @@ test "with Caps Lock on, I can watch the maestro and then try the gala again" {
 
 type Screen = foyer | opening | stage | paused | resuming | too_small | review | replay
 
-// A gala's replay is the maestro's.
-fn game_at(screen: Screen, is_gala: Bool) -> Game {
-  var game = Game(App { ..App.new(2), wants_gala: is_gala })
-  if screen is not :foyer { game.press("\r") }
-  if screen is not :opening { game.wait(3s) }
+// Starts from the foyer. A gala's replay is the maestro's.
+fn Game.go_to(edit self, screen: Screen, is_gala: Bool) {
+  if is_gala { @press(right) }
+  if screen is not :foyer { @open(:serenade, is_gala) }
+  if screen is not :opening { @wait(3s) }
   match screen {
     :foyer | :opening | :stage => {}
-    :paused => game.press(" ")
-    :resuming => game.interrupt(:pause)
-    :too_small => game.resize(60, 20)
-    :review => game.skip_to_review()
+    :paused => @press(" ")
+    :resuming => @interrupt(:pause)
+    :too_small => @resize(60, 20)
+    :review => @skip_to_review()
     :replay => {
-      game.skip_to_review()
-      game.press(if is_gala { "m" } else { "r" })
-      game.wait(3s)
+      @skip_to_review()
+      @press(if is_gala { "m" } else { "r" })
+      @wait(3s)
     }
   }
-
-  game
 }
 
 // This has the whole alphabet, so that it covers keys that are added later.
@@ -1103,7 +1087,9 @@ test "every capital does just what its small letter does, on every screen" {
   set_time_limit(120s)
   (screen, is_gala) = (each(Screen.all), each(false, true))
   for letter in "abcdefghijklmnopqrstuvwxyz".chars {
-    var small = game_at(screen, is_gala), capital = game_at(screen, is_gala)
+    var small = Game.in_foyer(2), capital = Game.in_foyer(2)
+    small.go_to(screen, is_gala)
+    capital.go_to(screen, is_gala)
     small.press("{letter}")
     capital.press("{letter.upper_ascii()}")
     expect capital.session.has_quit() == small.session.has_quit()

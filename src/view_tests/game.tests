@@ -3,6 +3,7 @@ import extra/term_ui as ui
 import /src/app { App, Show }
 import /src/concert { Concert }
 import /src/musician { Part }
+import /src/program { Piece }
 import /src/seating { Instrument }
 import /src/view
 
@@ -10,18 +11,28 @@ pub const up = "\x1b[A"
 pub const down = "\x1b[B"
 pub const right = "\x1b[C"
 pub const left = "\x1b[D"
+pub const enter = "\r"
 pub const escape = "\x1b"
 
 pub data Game { state: App, session: ui.Session }
 
-pub fn Game.new(take state: App) -> Game {
+fn Game.new(take state: App) -> Game {
   var game = Game { state, session: ui.Session.new((80, 24)) }
   _ = game.screen()
   game
 }
 
-// Its opening count-in has just ended.
-pub fn game_of(take performance: Concert) -> Game {
+pub fn Game.in_foyer(seed: u64) -> Game { Game(App.new(seed)) }
+
+// The seed's first concert has just been chosen in the foyer, and its count-in shows 4.
+pub fn Game.opened(seed: u64, piece: Piece, is_gala: Bool = false) -> Game {
+  var game = Game.in_foyer(seed)
+  game.open(piece, is_gala)
+  game
+}
+
+// A performance that's written by hand has just been counted in, at the Serenade's tempo.
+pub fn Game.playing(take performance: Concert) -> Game {
   var game = Game(App { ..App.new(1), scene: :on_stage(Show(:serenade, performance)) })
   game.sit_through_count_in()
   game
@@ -31,7 +42,7 @@ pub fn game_of(take performance: Concert) -> Game {
 pub fn duet() -> Game {
   oboe = Part { instrument: :oboe, cues: [4], slips: Map.of_pairs([(2, musician.Slip.skip)]) }
   trumpet = Part { instrument: :trumpet, cues: [4] }
-  game_of(Concert.new(6, [oboe, trumpet]))
+  Game.playing(Concert.new(6, [oboe, trumpet]))
 }
 
 pub fn Game.press(edit self, keys: Str) {
@@ -61,6 +72,16 @@ pub fn Game.stall(edit self, time: Duration) {
   _ = @screen()
 }
 
+// Chooses a concert in the foyer, whatever was chosen before, and presses enter.
+pub fn Game.open(edit self, piece: Piece, is_gala: Bool = false) {
+  require @state.scene is :foyer
+
+  rows_down = Int(piece) - @state.selected
+  to_piece = if rows_down < 0 { up.repeat(-rows_down) } else { down.repeat(rows_down) }
+  to_kind = if is_gala == @state.wants_gala { "" } else { right }
+  @press(to_piece + to_kind + enter)
+}
+
 // Expects 4, 3, 2 and 1 for a beat each, and that the concert doesn't move meanwhile.
 pub fn Game.sit_through_count_in(edit self, beat: Duration = 750ms) {
   before = @concert()
@@ -78,6 +99,13 @@ pub fn Game.sit_through_count_in(edit self, beat: Duration = 750ms) {
 pub fn Game.skip_to_review(edit self) {
   while @state.scene is :on_stage(_) { @state.next_beat() }
   _ = @screen()
+}
+
+// Lets this gala go by, hands it to the maestro, and sits through the count-in.
+pub fn Game.watch_maestro(edit self, beat: Duration = 750ms) {
+  @skip_to_review()
+  @press("m")
+  @sit_through_count_in(beat)
 }
 
 pub fn Game.walk_out(edit self) {
