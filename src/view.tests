@@ -5,7 +5,7 @@ import ./erratic
 import ./musician { Part }
 import ./program { Piece }
 import ./seating
-import ./view_tests/game { Game, Interruption, down, duet, enter, escape, left, right, up }
+import ./view_tests/game { Delay, Game, Hold, down, duet, enter, escape, left, right, up }
 
 test "the arrows and the letters both sweep, nod and glare" {
   var game = duet()
@@ -75,9 +75,7 @@ test "every key has its effect, from the first beat of a concert to the last" (s
 test "a pause that's pressed just as a beat falls due doesn't lose that beat" {
   var game = duet()
   game.session.advance(750ms)
-  game.press(" ")
-  game.wait(5s)
-  game.press(" ")
+  game.interrupt(:space_bar, 5s)
   game.sit_through_count_in()
   game.wait(749ms)
   expect game.concert().beat == 1
@@ -435,7 +433,7 @@ test "by pressing the maestro's keys, three a beat at most, I see the same and g
   expect shown.screen().contains("★★★★★") and mine.screen().contains("★★★★★")
 }
 
-type Meddling = pause | shrink | keys
+type Meddling = interrupt(Hold) | stray_keys
 
 test "whatever I do meanwhile, the maestro keeps to the time in which I could have conducted" (
   seed: u64,
@@ -452,20 +450,13 @@ test "whatever I do meanwhile, the maestro keeps to the time in which I could ha
     game.wait(time)
     undisturbed.wait(time)
     match meddling {
-      :pause => {
-        game.press("p")
-        game.wait(2s)
-        game.press("p")
+      :interrupt(hold) => {
+        game.interrupt(hold)
+        game.sit_through_count_in()
       }
-      :shrink => {
-        game.resize(79, 24)
-        game.wait(2s)
-        game.resize(80, 24)
-      }
-      :keys => game.press("nggaddrm" + up + left)
+      :stray_keys => game.press("nggaddrm" + up + left)
     }
 
-    if meddling is not :keys { game.sit_through_count_in() }
     expect game.concert() == undisturbed.concert()
   }
 }
@@ -508,48 +499,25 @@ test "nothing moves during a pause, and the conductor can't use it to catch up" 
   expect game.concert().beat == 1
 }
 
-test "pausing again and again doesn't hold the beat back" {
+test "pausing or shrinking the terminal again and again doesn't hold the beat back" {
+  hold = each(Hold.all)
   var game = duet()
   for _ in 0..12 {
     game.wait(500ms)
-    game.press(" ")
-    game.press(" ")
+    game.interrupt(hold, 0s)
     game.sit_through_count_in()
   }
 
   expect game.concert().beat == 8
 }
 
-test "nor does shrinking the terminal again and again" {
-  var game = duet()
-  for _ in 0..12 {
-    game.wait(500ms)
-    game.resize(79, 24)
-    game.resize(80, 24)
-    game.sit_through_count_in()
-  }
+// `toggle` begins a hold or ends it, so that a pause and a small terminal can overlap.
+type Action = toggle(Hold) | interrupt(Hold) | glare | sweep
 
-  expect game.concert().beat == 8
-}
-
-type Stall = pause | pause_twice | narrow | shorten | glare | sweep
-
-// Generated numbers are mostly small, so the waits are named: parts of a beat, a beat, and more.
-table Delay | time: Duration {
-  third     | 250ms
-  odd       | 437ms
-  nearly    | 749ms
-  beat      | 750ms
-  long      | 1600ms
-  bar       | 3000ms
-  longer    | 3437ms
-  instant   | 0ms
-}
-
-test "the beat follows just the time in which I could conduct" (steps: List<(Delay, Stall)>) {
+test "the beat follows just the time in which I could conduct" (steps: List<(Delay, Action)>) {
   var game = Game.playing(Concert.new(99, [])), is_paused = false, fits = true, conducted = 0ms
   var count_in_left = 0ms, aim = 5
-  for (delay, stall) in steps.first_items(40) {
+  for (delay, action) in steps.first_items(40) {
     game.wait(delay.time)
     if fits and not is_paused {
       counted = min(delay.time, count_in_left)
@@ -557,23 +525,19 @@ test "the beat follows just the time in which I could conduct" (steps: List<(Del
       conducted += delay.time - counted
     }
 
-    match stall {
-      :pause => {
-        game.press(" ")
+    match action {
+      :toggle(hold) if hold.is_pause() => {
+        if is_paused { game.release(hold) } else { game.hold(hold) }
         if fits { is_paused = not is_paused }
       }
-      :pause_twice => {
-        game.press("p")
-        game.press("p")
+      :toggle(hold) => {
+        if fits { game.hold(hold) } else { game.release(hold) }
+        fits = not fits
+      }
+      :interrupt(hold) => {
+        game.interrupt(hold, 0s)
+        if not hold.is_pause() { fits = true }
         count_in_left = 3s
-      }
-      :narrow => {
-        fits = not fits
-        game.resize(if fits { 80 } else { 79 }, 24)
-      }
-      :shorten => {
-        fits = not fits
-        game.resize(80, if fits { 24 } else { 23 })
       }
       :glare => game.press("g")
       :sweep => {
@@ -748,13 +712,7 @@ test "a pause starts the opening count-in again, and I can walk out of it" {
 test "an opening count-in that's started again still lets me sweep, and leaves bar 1 whole" {
   var game = Game.opened(1, :serenade)
   game.wait(2999ms)
-  if each(false, true) {
-    game.press("  ")
-  } else {
-    game.resize(60, 20)
-    game.wait(5s)
-    game.resize(80, 24)
-  }
+  if each(false, true) { game.press("  ") } else { game.interrupt(:narrow_and_short, 5s) }
 
   game.press("d")
   game.sit_through_count_in()
@@ -769,8 +727,7 @@ test "I'm counted in when the terminal is put back, unless I had paused" {
   had_paused = each(false, true)
   game.wait(6500ms)
   if had_paused { game.press(" ") }
-  game.resize(60, 20)
-  game.resize(80, 24)
+  game.interrupt(:narrow_and_short, 0s)
   if had_paused {
     game.wait(5s)
     expect game.screen().contains("PAUSED") and game.number_shown() is none
@@ -958,10 +915,10 @@ test "I'm warned when I'm counted back in to a beat that's all but over" {
   game.sit_through_count_in()
   rest_of_beat = each(30ms, 50ms)
   game.wait(3s - rest_of_beat)
-  game.interrupt(each(Interruption.all))
+  game.interrupt(each(Hold.all))
   if each(false, true) {
     game.wait(1600ms)
-    game.interrupt(each(Interruption.all))
+    game.interrupt(each(Hold.all))
   }
 
   expect game.numbers_with_warning() == [4, 3, 2, 1]
@@ -977,7 +934,7 @@ test "a beat is only short if less than half of it is left" {
   var game = Game.opened(2, piece)
   game.sit_through_count_in(piece.beat)
   game.wait(gone)
-  game.interrupt(each(Interruption.all))
+  game.interrupt(each(Hold.all))
   expect game.numbers_with_warning(piece.beat).size == if is_short { 4 } else { 0 }
 }
 
@@ -985,7 +942,7 @@ test "an opening count-in has no warning, even if it's started again late in a n
   var game = Game.opened(2, :serenade)
   if each(false, true) {
     game.wait(2950ms)
-    game.interrupt(each(Interruption.all))
+    game.interrupt(each(Hold.all))
   }
 
   expect game.numbers_with_warning().is_empty()
@@ -995,7 +952,7 @@ test "the maestro's count-ins have no warning" {
   var game = Game.opened(2, :serenade, is_gala: true)
   game.watch_maestro()
   game.wait(each(100ms, 180ms, 400ms, 700ms))
-  game.interrupt(each(Interruption.all))
+  game.interrupt(each(Hold.all))
   expect game.numbers_with_warning().is_empty()
 }
 
@@ -1012,7 +969,7 @@ test "I'm warned exactly when the next beat comes within half a beat of the coun
     for _ in 0..=rng.below(3) {
       time = Duration.from_ms(rng.below(2000))
       if rng.chance(0.3) { game.stall(time) } else { game.wait(time) }
-      game.interrupt(if rng.chance(0.5) { :pause } else { :shrink })
+      game.interrupt(Hold.all[rng.below(Hold.all.size)])
     }
 
     interrupted = game.concert().beat
@@ -1070,9 +1027,9 @@ fn Game.go_to(edit self, screen: Screen, is_gala: Bool) {
   if screen is not :opening { @wait(3s) }
   match screen {
     :foyer | :opening | :stage => {}
-    :paused => @press(" ")
-    :resuming => @interrupt(:pause)
-    :too_small => @resize(60, 20)
+    :paused => @hold(:space_bar)
+    :resuming => @interrupt(:space_bar)
+    :too_small => @hold(:narrow_and_short)
     :review => @skip_to_review()
     :replay => {
       @skip_to_review()

@@ -55,6 +55,18 @@ pub fn Game.resize(edit self, columns: Int, rows: Int) {
   _ = @screen()
 }
 
+// Generated numbers are mostly small, so the waits are named: parts of a beat, a beat, and more.
+pub table Delay | time: Duration {
+  third         | 250ms
+  odd           | 437ms
+  nearly        | 749ms
+  beat          | 750ms
+  long          | 1600ms
+  bar           | 3000ms
+  longer        | 3437ms
+  instant       | 0ms
+}
+
 // As in the real event loop, the view only runs when one of its timers is due, and then at the end.
 pub fn Game.wait(edit self, time: Duration) {
   var remaining = time
@@ -113,22 +125,30 @@ pub fn Game.walk_out(edit self) {
   @press(escape)
 }
 
-pub type Interruption = pause | shrink
+// The ways in which I can make a concert wait: by a pause, or by a terminal that's too small.
+pub type Hold = space_bar | letter_p | narrow | short | narrow_and_short
 
-// Holds the concert for two seconds, and lets it go.
-pub fn Game.interrupt(edit self, interruption: Interruption) {
-  match interruption {
-    :pause => {
-      @press(" ")
-      @wait(2s)
-      @press(" ")
-    }
-    :shrink => {
-      @resize(60, 20)
-      @wait(2s)
-      @resize(80, 24)
-    }
+pub fn Hold.is_pause(self) -> Bool { self is :space_bar | :letter_p }
+
+pub fn Game.hold(edit self, hold: Hold) {
+  match hold {
+    :space_bar => @press(" ")
+    :letter_p => @press("p")
+    :narrow => @resize(79, 24)
+    :short => @resize(80, 23)
+    :narrow_and_short => @resize(60, 20)
   }
+}
+
+// The key that begins a pause also ends it.
+pub fn Game.release(edit self, hold: Hold) {
+  if hold.is_pause() { @hold(hold) } else { @resize(80, 24) }
+}
+
+pub fn Game.interrupt(edit self, hold: Hold, time: Duration = 2s) {
+  @hold(hold)
+  @wait(time)
+  @release(hold)
 }
 
 pub fn Game.concert(self) -> Concert {
