@@ -895,21 +895,6 @@ test "a player's eyes drop on the beat before ducking, partway through a reactio
   }
 }
 
-// Sits through a count-in, and returns the numbers that had the warning for all of their beat.
-fn Game.numbers_with_warning(edit self, beat: Duration = 750ms) -> List<Int> {
-  var numbers = List<Int>()
-  for number in [4, 3, 2, 1] {
-    is_warned = @warns_of_short_beat()
-    @wait(beat - 1ms)
-    expect @number_shown() == number and @warns_of_short_beat() == is_warned
-    @wait(1ms)
-    if is_warned { numbers.push(number) }
-  }
-
-  expect @number_shown() is none and not @warns_of_short_beat()
-  numbers
-}
-
 test "I'm warned when I'm counted back in to a beat that's all but over" {
   var game = Game.opened(2, :serenade)
   game.sit_through_count_in()
@@ -921,7 +906,8 @@ test "I'm warned when I'm counted back in to a beat that's all but over" {
     game.interrupt(each(Hold.all))
   }
 
-  expect game.numbers_with_warning() == [4, 3, 2, 1]
+  expect game.warns_of_short_beat()
+  game.sit_through_count_in()
   game.wait(rest_of_beat - 1ms)
   expect game.concert().bar() == 1
   game.wait(1ms)
@@ -935,7 +921,8 @@ test "a beat is only short if less than half of it is left" {
   game.sit_through_count_in(piece.beat)
   game.wait(gone)
   game.interrupt(each(Hold.all))
-  expect game.numbers_with_warning(piece.beat).size == if is_short { 4 } else { 0 }
+  expect game.warns_of_short_beat() == is_short
+  game.sit_through_count_in(piece.beat)
 }
 
 test "an opening count-in has no warning, even if it's started again late in a number" {
@@ -945,7 +932,8 @@ test "an opening count-in has no warning, even if it's started again late in a n
     game.interrupt(each(Hold.all))
   }
 
-  expect game.numbers_with_warning().is_empty()
+  expect not game.warns_of_short_beat()
+  game.sit_through_count_in()
 }
 
 test "the maestro's count-ins have no warning" {
@@ -953,7 +941,8 @@ test "the maestro's count-ins have no warning" {
   game.watch_maestro()
   game.wait(each(100ms, 180ms, 400ms, 700ms))
   game.interrupt(each(Hold.all))
-  expect game.numbers_with_warning().is_empty()
+  expect not game.warns_of_short_beat()
+  game.sit_through_count_in()
 }
 
 test "I'm warned exactly when the next beat comes within half a beat of the count-in's end" (
@@ -973,9 +962,10 @@ test "I'm warned exactly when the next beat comes within half a beat of the coun
     }
 
     interrupted = game.concert().beat
-    warned_on = game.numbers_with_warning(piece.beat)
+    is_warned = game.warns_of_short_beat()
+    game.sit_through_count_in(piece.beat)
     game.wait(piece.beat / 2 - 1ms)
-    expect warned_on.size == if game.concert().beat == interrupted { 0 } else { 4 }
+    expect is_warned == (game.concert().beat != interrupted)
   }
 }
 

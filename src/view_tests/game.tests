@@ -94,17 +94,20 @@ pub fn Game.open(edit self, piece: Piece, is_gala: Bool = false) {
   @press(to_piece + to_kind + enter)
 }
 
-// Expects 4, 3, 2 and 1 for a beat each, and that the concert doesn't move meanwhile.
+// Expects 4, 3, 2 and 1 for a beat each, and that the concert doesn't move meanwhile. SHORT BEAT
+// has to show for all of that time, or for none of it.
 pub fn Game.sit_through_count_in(edit self, beat: Duration = 750ms) {
   before = @concert()
+  is_warned = @warns_of_short_beat()
   for number in [4, 3, 2, 1] {
-    expect @number_shown() == number
-    @wait(beat - 1ms)
-    expect @number_shown() == number and @concert() == before
-    @wait(1ms)
+    for time in [beat - 1ms, 1ms] {
+      expect @number_shown() == number and @warns_of_short_beat() == is_warned
+      expect @concert() == before
+      @wait(time)
+    }
   }
 
-  expect @number_shown() is none
+  expect @number_shown() is none and not @warns_of_short_beat()
 }
 
 // Goes straight to the review, without running the view on the way.
