@@ -45,7 +45,7 @@ test "a player who is held back into the next rest's slip doesn't slip twice in 
   expect player.entrances.is_empty() and player.count == 3 and player.fresh_slip is none
 }
 
-test "nor does one who is hurried out of a rest before its slip" {
+test "a player who is hurried out of a rest before its slip doesn't slip twice in the next" {
   var player = oboist([8, 24], [(5, :repeat), (12, each(Slip.all))])
   for _ in 0..7 { player.heed(:nod, 1, 0) }
   player.sit_through(2, 12)

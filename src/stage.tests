@@ -191,7 +191,10 @@ test "every face, bubble and stand is true, all through an erratic concert" (
   expect_true_throughout(Show(piece, piece.perform(edit rng)), seed)
 }
 
-test "and so is every tag, all through an erratic gala" (piece: Piece, seed: u64) {
+test "every face, bubble, stand and tag is true, all through an erratic gala" (
+  piece: Piece,
+  seed: u64,
+) {
   set_time_limit(120s)
   var rng = random.new(seed)
   expect_true_throughout(Show(piece, gala.perform(piece, edit rng), is_gala: true), seed)
@@ -329,7 +332,7 @@ test "a count that's glared far below zero doesn't cover the next bubble" {
   expect text_at(frame, :viola, -1) == "(-299)" and text_at(frame, :violin, -1) == "(1)"
 }
 
-test "nor does a slip in such a count" {
+test "a count that's far below zero is shown alone, even as it slips" {
   var performance =
     Concert.new(12, [Part { instrument: :viola, cues: [7], slips: Map.of_pairs([(2, Slip.skip)]) }])
   for _ in 0..300 { performance.express(:glare) }

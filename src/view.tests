@@ -230,7 +230,7 @@ fn checksum_of(performance: Concert) -> u32 {
   crc.crc32(0, written)
 }
 
-test "a seed gives the run of ordinary concerts that it always has" {
+test "a seed gives a fixed run of ordinary concerts, with or without galas between them" {
   var game = Game.in_foyer(3), checksums = List<u32>()
   has_galas_between = each(false, true)
   for piece in [Piece.serenade, :symphony, :overture] {
@@ -640,7 +640,7 @@ test "in the opening count-in I can sweep, but faces do nothing and aren't kept"
   expect seated.filter(seat => seating.is_in_gaze(seat.line, begun.aim)) == [:tuba, :cello]
 }
 
-test "a gala, its maestro and its replay are counted in, and reviewed as they always were" {
+test "a gala is counted in after enter, m and r, and reviewed once its last bar is over" {
   var game = Game.opened(2, :serenade, is_gala: true)
   game.sit_through_count_in()
   game.wait(72s)
@@ -666,7 +666,7 @@ test "I can't move the maestro's gaze in the count-in" {
   expect game.concert() == gala
 }
 
-test "after a pause in bar 5 of the Overture, I'm counted in and the beat carries on" {
+test "after a pause, I'm counted in over the same stage, and the beat carries on" {
   var game = Game.opened(1, :overture)
   game.sit_through_count_in(650ms)
   game.wait(650ms * 17 + 200ms)
