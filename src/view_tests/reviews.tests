@@ -1,0 +1,68 @@
+// The review that follows a concert, as it's read on the screen.
+import /src/concert { Concert }
+import /src/erratic
+import /src/musician { Part }
+import /src/seating
+import ./game { Game, down, duet }
+
+test "the review follows the last beat, and lists the solo" {
+  var game = duet()
+  game.wait(17950ms)
+  expect game.concert().bar() == 6
+  game.wait(50ms)
+  expect game.screen().contains("★☆☆☆☆") and game.screen().contains("Entrances saved: 0")
+  expect game.screen().contains("Oboe, 1 bar early for bar 4: a duck with a grievance.")
+}
+
+test "a glare that's aimed past the trumpet saves the oboe" {
+  var game = duet()
+  game.wait(5500ms)
+  game.press("dg")
+  game.wait(13s)
+  expect game.screen().contains("★★★★★") and game.screen().contains("Oboe at bar 4")
+  expect game.screen().contains("Solos nobody ordered: 0")
+}
+
+test "a long review scrolls to its end" {
+  slips = Map.of_pairs([(2, musician.Slip.repeat)])
+  parts = seating.Instrument.all.map(instrument => Part { instrument, cues: [2, 6], slips })
+  var game = Game.playing(Concert.new(6, parts))
+  game.wait(18s)
+  expect game.screen().contains("Solos nobody ordered: 18")
+  expect not game.screen().contains("Never came in")
+  game.press(down.repeat(40))
+  expect game.screen().contains("Bass, due at bar 6, is believed to be still counting.")
+  expect game.screen().contains("Entrances that needed no help: 0")
+}
+
+test "every entrance of a symphony can be scrolled to on the smallest screen" (seed: u64) {
+  set_time_limit(120s)
+  var game = Game.opened(seed, :symphony)
+  var performance = game.concert()
+  for move in erratic.moves(seed, performance.last_bar) { erratic.make(edit performance, move) }
+  game = Game.playing(performance)
+  game.wait(750ms)
+
+  var seen = ""
+  for _ in 0..60 {
+    seen.add(game.screen())
+    game.press(down)
+  }
+
+  var unaided = 0
+  for player in performance.musicians {
+    name = player.part.instrument.title
+    for i, cue in player.part.cues {
+      match player.entrances.get(i) {
+        none => expect seen.contains("{name}, due at bar {cue},")
+        some(made) if made.bar != cue => expect seen.lines().any(line => {
+          line.contains("{name}, {(made.bar - cue).abs()} bar") and line.contains("for bar {cue}")
+        })
+        some(made) if made.nudges != 0 => expect seen.contains("{name} at bar {cue}")
+        some(_) => unaided += 1
+      }
+    }
+  }
+
+  expect seen.contains("Entrances that needed no help: {unaided}")
+}
