@@ -1,3 +1,4 @@
+// The keys, the tempo and the layout. The view's other tests are in view_tests/, a file to a topic.
 import random
 import ./concert { Concert }
 import ./erratic
@@ -15,31 +16,6 @@ test "the arrows and the letters both sweep, nod and glare" {
   expect game.counts() == [1, 2]
   game.press(each(left, "a"))
   expect game.concert().aim == 5
-}
-
-test "the beat keeps time, whatever keys are pressed" {
-  var game = duet()
-  for _ in 0..15 {
-    game.press("ad")
-    game.wait(200ms)
-  }
-
-  expect game.concert().beat == 4 and game.screen().contains("(1,3)")
-}
-
-test "each piece is played at its own tempo, and for its own length" {
-  (piece, beat, bars) =
-    each((Piece.serenade, 750ms, 24), (Piece.overture, 650ms, 34), (Piece.symphony, 520ms, 44))
-  var game = Game.opened(1, piece, is_gala: each(false, true))
-  game.sit_through_count_in(beat)
-  for beats in 0..4 * bars {
-    game.wait(beat - 1ms)
-    expect game.concert().beat == beats
-    game.wait(1ms)
-  }
-
-  expect game.state.scene is :reviewed(given, _) and given.piece == piece
-  expect game.screen().contains(piece.title)
 }
 
 test "keys that arrive together are one expression each" {
@@ -69,6 +45,31 @@ test "every key has its effect, from the first beat of a concert to the last" (s
 
     expect game.concert() == expected
   }
+}
+
+test "the beat keeps time, whatever keys are pressed" {
+  var game = duet()
+  for _ in 0..15 {
+    game.press("ad")
+    game.wait(200ms)
+  }
+
+  expect game.concert().beat == 4 and game.screen().contains("(1,3)")
+}
+
+test "each piece is played at its own tempo, and for its own length" {
+  (piece, beat, bars) =
+    each((Piece.serenade, 750ms, 24), (Piece.overture, 650ms, 34), (Piece.symphony, 520ms, 44))
+  var game = Game.opened(1, piece, is_gala: each(false, true))
+  game.sit_through_count_in(beat)
+  for beats in 0..4 * bars {
+    game.wait(beat - 1ms)
+    expect game.concert().beat == beats
+    game.wait(1ms)
+  }
+
+  expect game.state.scene is :reviewed(given, _) and given.piece == piece
+  expect game.screen().contains(piece.title)
 }
 
 test "the screen shows the whole stage as it is now, and nothing covers it" {
@@ -103,25 +104,6 @@ test "q quits from every scene" {
 
   game.press(each("q", "Q"))
   expect game.session.has_quit()
-}
-
-type Move = key(u8) | beats(u8) | wait(Delay) | resize(u8, u8)
-
-test "any keys can be pressed at any time, on a screen of any size" (seed: u64, moves: List<Move>) {
-  keys: List<Text> = [up, down, left, right, " ", enter, escape, "\t", "r", "m"]
-  var game = Game.opened(seed, :serenade, is_gala: each(false, true))
-  game.wait(if seed % 2 == 0 { 3s } else { 0s })
-  for move in moves.first_items(30) {
-    match move {
-      :key(choice) => game.session.send_keys(keys[choice % keys.size])
-      :beats(count) => for _ in 0..count { game.state.next_beat() }
-      :wait(delay) => game.wait(delay.time)
-      :resize(columns, rows) => game.session.resize((Int(columns), Int(rows)))
-    }
-
-    _ = game.screen()
-    expect game.state.selected < Piece.all.size
-  }
 }
 
 test "with Caps Lock on, I can switch to a gala and back" {
@@ -196,5 +178,27 @@ test "every capital does just what its small letter does, on every screen" {
     capital.press("{letter.upper_ascii()}")
     expect capital.session.has_quit() == small.session.has_quit()
     expect capital.screen() == small.screen() and capital.state.scene == small.state.scene
+  }
+}
+
+type Event = key(u8) | beats(u8) | wait(Delay) | resize(u8, u8)
+
+test "any keys can be pressed at any time, on a screen of any size" (
+  seed: u64,
+  events: List<Event>,
+) {
+  keys: List<Text> = [up, down, left, right, " ", enter, escape, "\t", "r", "m"]
+  var game = Game.opened(seed, :serenade, is_gala: each(false, true))
+  game.wait(if seed % 2 == 0 { 3s } else { 0s })
+  for event in events.first_items(30) {
+    match event {
+      :key(choice) => game.session.send_keys(keys[choice % keys.size])
+      :beats(count) => for _ in 0..count { game.state.next_beat() }
+      :wait(delay) => game.wait(delay.time)
+      :resize(columns, rows) => game.session.resize((Int(columns), Int(rows)))
+    }
+
+    _ = game.screen()
+    expect game.state.selected < Piece.all.size
   }
 }
