@@ -1,3 +1,4 @@
+import ./helpers { part_for }
 import ./judging
 import ./musician { Slip }
 
@@ -75,11 +76,9 @@ fn Concert.verdicts_at_end(edit self) -> List<judging.Verdict> {
   @musicians.map(player => judging.judge(player.part.cues[0], player.entrances.get(0)))
 }
 
-fn slip_at(bar: Int, slip: Slip) -> Map<Int, Slip> { Map.of_pairs([(bar, slip)]) }
-
 test "a keen player is put wrong by the glare that saves a neighbor, and then put right" {
   // The tuba ducks on the third beat of bar 10.
-  tuba = Part { instrument: :tuba, cues: [20], slips: slip_at(10, :skip), duck_offset: 3 }
+  tuba = Part { ..part_for(:tuba, [20], [(10, :skip)]), duck_offset: 3 }
   cello = Part { instrument: :cello, cues: [20], temperament: :keen }
   var concert = Concert.new(24, [tuba, cello])
   concert.look_at(9)
@@ -143,10 +142,10 @@ test "a nod doesn't scare a shy player, and nor does a glare that they didn't se
 
 // The oboe copies the trumpet, and the counts are in that order. Both are up on the first beat of
 // bar 7, and the trumpet is up on the last beat of bar 6.
-fn followers(trumpet_slips: Map<Int, Slip>, oboe_cues: [Int] = [20]) -> Concert {
+fn followers(trumpet_slips: [(Int, Slip)], oboe_cues: [Int] = [20]) -> Concert {
   Concert.new(24, [
     Part { instrument: :oboe, cues: copy oboe_cues, temperament: :copycat(:trumpet) },
-    Part { instrument: :trumpet, cues: [20], slips: trumpet_slips, duck_offset: 4 },
+    Part { ..part_for(:trumpet, [20], trumpet_slips), duck_offset: 4 },
   ])
 }
 
@@ -157,7 +156,7 @@ fn Concert.express_at_trumpet(edit self, expression: Expression) {
 
 test "a copycat makes the leader's slip a bar later, and one face saves them both" {
   (slip, mending, count) = each((Slip.skip, Expression.glare, 8), (Slip.repeat, Expression.nod, 6))
-  var concert = followers(slip_at(6, slip))
+  var concert = followers([(6, slip)])
 
   // It makes no difference who comes first in the score.
   is_leader_first = each(false, true)
@@ -175,7 +174,7 @@ test "a copycat makes the leader's slip a bar later, and one face saves them bot
 }
 
 test "a slip that's mended within its bar isn't copied" {
-  var concert = followers(slip_at(6, :skip))
+  var concert = followers([(6, :skip)])
   concert.wait_for(6, 4)
   concert.express_at_trumpet(:glare)
   concert.wait_for(7, 1)
@@ -184,7 +183,7 @@ test "a slip that's mended within its bar isn't copied" {
 
 test "a slip is still copied if my faces leave the leader out, on either side" {
   (expression, times, count) = each((Expression.nod, 1, 9), (Expression.glare, 2, 6))
-  var concert = followers(slip_at(6, :skip))
+  var concert = followers([(6, :skip)])
   concert.wait_for(6, 4)
   for _ in 0..times { concert.express_at_trumpet(expression) }
   concert.wait_for(7, 1)
@@ -192,14 +191,14 @@ test "a slip is still copied if my faces leave the leader out, on either side" {
 }
 
 test "a slip that lands the leader on the true bar isn't copied" {
-  var concert = followers(slip_at(6, :skip))
+  var concert = followers([(6, :skip)])
   concert.express_at_trumpet(:glare)
   concert.wait_for(7, 1)
   expect concert.counts() == [7, 7]
 }
 
 test "my nod isn't copied" {
-  var concert = followers(Map())
+  var concert = followers([])
   concert.wait_for(6, 4)
   concert.express_at_trumpet(:nod)
   expect concert.counts() == [6, 7]
@@ -209,7 +208,7 @@ test "my nod isn't copied" {
 
 test "a copycat who is playing or has finished lets the slip go, then and later" {
   oboe_cues: List<Int> = each([5, 20], [2])
-  var concert = followers(slip_at(6, :skip), oboe_cues)
+  var concert = followers([(6, :skip)], oboe_cues)
   for bar in 7..=24 {
     concert.wait_for(bar, 1)
     expect concert.counts() == [bar, bar + 1]
@@ -217,28 +216,22 @@ test "a copycat who is playing or has finished lets the slip go, then and later"
 }
 
 test "a copycat copies once in a rest, and has no slips of their own" {
-  slips = Map.of_pairs([(2, Slip.skip), (10, Slip.skip)])
   var concert = Concert.new(24, [
-    Part {
-      instrument: :oboe,
-      cues: [20],
-      slips: slip_at(2, :repeat),
-      temperament: :copycat(:trumpet),
-    },
-    Part { instrument: :trumpet, cues: [5, 20], slips },
+    Part { ..part_for(:oboe, [20], [(2, :repeat)]), temperament: :copycat(:trumpet) },
+    part_for(:trumpet, [5, 20], [(2, :skip), (10, :skip)]),
   ])
   concert.wait_for(12, 1)
   expect concert.counts() == [13, 14]
 }
 
 test "a leader who skips straight into an entrance is copied too" {
-  var concert = followers(slip_at(19, :skip), [23])
+  var concert = followers([(19, :skip)], [23])
   concert.wait_for(20, 1)
   expect concert.musicians[1].is_playing() and concert.counts() == [21, 21]
 }
 
 test "a copycat lets go of a skip to their cue or past it, and doesn't make it later" {
-  var concert = followers(slip_at(6, :skip), [each(7, 8), 20])
+  var concert = followers([(6, :skip)], [each(7, 8), 20])
   for bar in 7..=24 {
     concert.wait_for(bar, 1)
     expect concert.counts() == [bar, bar + 1]
@@ -249,7 +242,7 @@ test "a copycat lets go of a skip to their cue or past it, and doesn't make it l
 
 test "a skip that stops just short of the cue is copied, and so is a repeat however near it" {
   (slip, cue, count) = each((Slip.skip, 9, 8), (Slip.repeat, 8, 6), (Slip.repeat, 7, 6))
-  var concert = followers(slip_at(6, slip), [cue])
+  var concert = followers([(6, slip)], [cue])
   concert.wait_for(7, 1)
   expect concert.counts() == [count, count] and concert.musicians[0].is_counting()
 }
@@ -261,7 +254,7 @@ fn Concert.express_at_oboe(edit self, expression: Expression) {
 
 test "it's the copycat's own count that says whether a skip is let go, and not the true bar" {
   (expression, cue, count) = each((Expression.nod, 9, 8), (Expression.glare, 8, 7))
-  var concert = followers(slip_at(6, :skip), [cue])
+  var concert = followers([(6, :skip)], [cue])
   concert.express_at_oboe(expression)
   concert.wait_for(7, 1)
   expect concert.counts() == [count, 8] and concert.musicians[0].is_counting()
@@ -269,10 +262,9 @@ test "it's the copycat's own count that says whether a skip is let go, and not t
 
 test "a copycat who has let a skip go can still slip in that rest" {
   (slip, count) = each((Slip.skip, 5), (Slip.repeat, 3))
-  slips = Map.of_pairs([(6, Slip.skip), (10, slip)])
   var concert = Concert.new(24, [
     Part { instrument: :oboe, cues: [8], temperament: :copycat(:trumpet) },
-    Part { instrument: :trumpet, cues: [7, 20], slips },
+    part_for(:trumpet, [7, 20], [(6, :skip), (10, slip)]),
   ])
 
   // Without this nod, a repeat would put the trumpet back on the true bar.

@@ -1,9 +1,5 @@
 import ./concert { Concert }
-import ./musician { Part, Slip }
-
-fn part(instrument: Instrument, cue: Int, slips: [(Int, Slip)] = []) -> Part {
-  Part { instrument, cues: [cue], slips: Map.of_pairs(copy slips) }
-}
+import ./helpers { part_for }
 
 fn finish(edit performance: Concert) -> List<Finding> {
   while performance.has_beats_left() { performance.next_beat() }
@@ -19,7 +15,11 @@ test "an entrance is judged against the true bar" {
 }
 
 test "a glare saves the player who skipped, and misleads the one in front" {
-  var performance = Concert.new(9, [part(:oboe, 6, [(2, :skip)]), part(:viola, 5), part(:tuba, 4)])
+  var performance = Concert.new(9, [
+    part_for(:oboe, [6], [(2, :skip)]),
+    part_for(:viola, [5]),
+    part_for(:tuba, [4]),
+  ])
   performance.express(:glare)
   expect finish(edit performance)
       .map(found => (found.instrument, found.verdict(), found.was_misled()))
@@ -27,20 +27,20 @@ test "a glare saves the player who skipped, and misleads the one in front" {
 }
 
 test "a nod that's taken back earns no credit" {
-  var performance = Concert.new(9, [part(:oboe, 6)])
+  var performance = Concert.new(9, [part_for(:oboe, [6])])
   performance.express(:nod)
   performance.express(:glare)
   expect finish(edit performance).map(found => found.verdict()) == [:unaided]
 }
 
 test "a player's own slip isn't blamed on the conductor" {
-  var performance = Concert.new(9, [part(:oboe, 6, [(2, :skip)])])
+  var performance = Concert.new(9, [part_for(:oboe, [6], [(2, :skip)])])
   expect finish(edit performance).map(found => (found.verdict(), found.was_misled()))
     == [(:early(1), false)]
 }
 
 test "a player who is held back past the end has missed the entrance" {
-  var performance = Concert.new(9, [part(:oboe, 6)])
+  var performance = Concert.new(9, [part_for(:oboe, [6])])
   for _ in 0..4 { performance.express(:glare) }
   expect finish(edit performance).map(found => found.verdict()) == [:missed]
 }

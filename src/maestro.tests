@@ -1,9 +1,6 @@
+import ./helpers { part_for }
 import ./musician { Part, Slip }
 import ./seating { Instrument }
-
-fn slipping(instrument: Instrument, cue: Int, bar: Int, slip: Slip) -> Part {
-  Part { instrument, cues: [cue], slips: Map.of_pairs([(bar, slip)]) }
-}
 
 // Returns each key that the maestro presses, with its beat.
 fn keys_for(take performance: Concert) -> List<(Int, Key)> {
@@ -28,13 +25,13 @@ test "the maestro does nothing while everybody counts right" {
 
 test "the maestro lets a slip's beat go by, and then mends it" {
   (slip, expression) = each((Slip.skip, Expression.glare), (Slip.repeat, Expression.nod))
-  performance = Concert.new(12, [slipping(:oboe, 9, 3, slip)])
+  performance = Concert.new(12, [part_for(:oboe, [9], [(3, slip)])])
   expect keys_for(performance) == [(9, :express(expression))] and gets_five_stars(performance)
 }
 
 test "the maestro puts a keen player wrong to put a neighbor right, and then makes amends" {
   cello = Part { instrument: :cello, cues: [9], temperament: :keen }
-  performance = Concert.new(12, [slipping(:tuba, 9, 3, :skip), cello])
+  performance = Concert.new(12, [part_for(:tuba, [9], [(3, :skip)]), cello])
   expect keys_for(performance) == [
     (8, :sweep(:right)),
     (8, :sweep(:right)),
@@ -46,23 +43,25 @@ test "the maestro puts a keen player wrong to put a neighbor right, and then mak
 }
 
 test "of two lost players, the maestro turns first to the one who is due in sooner" {
-  performance =
-    Concert.new(24, [slipping(:trumpet, 20, 3, :skip), slipping(:bassoon, 6, 3, :repeat)])
+  performance = Concert.new(24, [
+    part_for(:trumpet, [20], [(3, :skip)]),
+    part_for(:bassoon, [6], [(3, :repeat)]),
+  ])
   faces = keys_for(performance).map(pressed => pressed.1).filter(key => key is :express(_))
   expect faces == [:express(:nod), :express(:glare)] and gets_five_stars(performance)
 }
 
 test "two who see all the same faces are told apart once one of them is playing" {
   expect gets_five_stars(Concert.new(12, [
-    Part { ..slipping(:tuba, 9, 3, :skip), temperament: :keen },
+    Part { ..part_for(:tuba, [9], [(3, :skip)]), temperament: :keen },
     Part { instrument: :cello, cues: [9], temperament: :keen },
   ]))
 }
 
 test "a slip that leaves no time costs the maestro the fifth star" {
-  expect not gets_five_stars(Concert.new(12, [slipping(:oboe, 4, 3, :skip)]))
+  expect not gets_five_stars(Concert.new(12, [part_for(:oboe, [4], [(3, :skip)])]))
 
   // The viola is only up on the beat of the slip, and the piece may end before it comes in.
-  viola = Part { ..slipping(:viola, 4, 4, :repeat), duck_offset: 2 }
+  viola = Part { ..part_for(:viola, [4], [(4, :repeat)]), duck_offset: 2 }
   expect not gets_five_stars(Concert.new(each(4, 12), [viola]))
 }

@@ -1,5 +1,7 @@
+import ./helpers { part_for }
+
 fn oboist(cues: [Int], slips: [(Int, Slip)] = []) -> Musician {
-  Musician.new(Part { instrument: :oboe, cues: copy cues, slips: Map.of_pairs(copy slips) })
+  Musician.new(part_for(:oboe, cues, slips))
 }
 
 fn Musician.sit_through(edit self, first_bar: Int, last_bar: Int) {

@@ -1,6 +1,7 @@
 import random
 import ./erratic
-import ./musician { Part, Slip }
+import ./helpers { part_for }
+import ./musician { Part }
 import ./program { Piece }
 import ./seating { Instrument }
 
@@ -8,10 +9,6 @@ fn drawn(performance: Concert, expression: Expression? = none) -> Text {
   var frame = Frame.new((stage.columns, stage.rows))
   draw(edit frame, "Trio", performance, expression)
   frame.text()
-}
-
-fn slipping(instrument: Instrument, cue: Int, slip: Slip) -> Part {
-  Part { instrument, cues: [cue], slips: Map.of_pairs([(2, slip)]) }
 }
 
 test "the true bar and its beat are shown" {
@@ -55,7 +52,11 @@ test "the eyebrows show the expression, and the pupils follow the gaze" {
 }
 
 test "the critic notes saves and solos as they happen, with the latest first" {
-  parts = [slipping(:oboe, 5, :skip), slipping(:tuba, 5, :skip), slipping(:horn, 5, :repeat)]
+  parts = [
+    part_for(:oboe, [5], [(2, :skip)]),
+    part_for(:tuba, [5], [(2, :skip)]),
+    part_for(:horn, [5], [(2, :repeat)]),
+  ]
   var performance = Concert.new(24, parts)
   performance.express(:glare)
   expect drawn(performance).contains("Saved 0     Solos 0")
@@ -138,7 +139,7 @@ test "the count-in covers nothing, wherever I look" (seed: u64) {
 
 test "the count-in stands out without color, as the only thing that's reversed" {
   (is_beat_short, bottom) = each((false, "╚═══════════╝"), (true, "╚ SHORT BEAT╝"))
-  performance = Concert.new(24, [slipping(:oboe, 5, :skip)])
+  performance = Concert.new(24, [part_for(:oboe, [5], [(2, :skip)])])
   var frame = stage.draw(performance, none)
   draw(edit frame, "Trio", performance, none)
   draw_count_in(edit frame, 4, is_beat_short)

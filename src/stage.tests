@@ -2,6 +2,7 @@ import random
 import ./app { Show }
 import ./erratic
 import ./gala
+import ./helpers { part_for }
 import ./musician { Part, Slip }
 import ./program { Piece }
 
@@ -24,8 +25,7 @@ fn text_at(frame: Frame, instrument: Instrument, rows_down: Int) -> Text {
 
 // Returns what's drawn for a lone flutist, whose cue is bar 7, on each of these beats.
 fn flute_on(beats: [Int], rows_down: Int, slips: [(Int, Slip)] = []) -> List<Text> {
-  part = Part { instrument: :flute, cues: [7], slips: Map.of_pairs(copy slips) }
-  var performance = Concert.new(12, [part]), seen = List<Text>()
+  var performance = Concert.new(12, [part_for(:flute, [7], slips)]), seen = List<Text>()
   for beat in beats {
     while performance.beat < beat { performance.next_beat() }
     seen.push(text_at(draw(performance, none), :flute, rows_down))
@@ -333,8 +333,7 @@ test "a count that's glared far below zero doesn't cover the next bubble" {
 }
 
 test "a count that's far below zero is shown alone, even as it slips" {
-  var performance =
-    Concert.new(12, [Part { instrument: :viola, cues: [7], slips: Map.of_pairs([(2, Slip.skip)]) }])
+  var performance = Concert.new(12, [part_for(:viola, [7], [(2, :skip)])])
   for _ in 0..300 { performance.express(:glare) }
   for _ in 0..4 { performance.next_beat() }
   expect text_at(draw(performance, none), :viola, -1) == "(-297)"

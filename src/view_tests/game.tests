@@ -2,7 +2,7 @@
 import extra/term_ui as ui
 import /src/app { App, Show }
 import /src/concert { Concert }
-import /src/musician { Part }
+import /src/helpers { part_for }
 import /src/program { Piece }
 import /src/seating { Instrument }
 import /src/view
@@ -40,9 +40,7 @@ pub fn Game.playing(take performance: Concert) -> Game {
 
 // Both are in the opening gaze, and the oboe skips a number at bar 2. A beat is 750 ms.
 pub fn duet() -> Game {
-  oboe = Part { instrument: :oboe, cues: [4], slips: Map.of_pairs([(2, musician.Slip.skip)]) }
-  trumpet = Part { instrument: :trumpet, cues: [4] }
-  Game.playing(Concert.new(6, [oboe, trumpet]))
+  Game.playing(Concert.new(6, [part_for(:oboe, [4], [(2, :skip)]), part_for(:trumpet, [4])]))
 }
 
 pub fn Game.press(edit self, keys: Str) {

@@ -1,7 +1,7 @@
 // The review that follows a concert, as it's read on the screen.
 import /src/concert { Concert }
 import /src/erratic
-import /src/musician { Part }
+import /src/helpers { part_for }
 import /src/seating
 import ./game { Game, down, duet }
 
@@ -24,8 +24,7 @@ test "a glare that's aimed past the trumpet saves the oboe" {
 }
 
 test "a long review scrolls to its end" {
-  slips = Map.of_pairs([(2, musician.Slip.repeat)])
-  parts = seating.Instrument.all.map(instrument => Part { instrument, cues: [2, 6], slips })
+  parts = seating.Instrument.all.map(instrument => part_for(instrument, [2, 6], [(2, :repeat)]))
   var game = Game.playing(Concert.new(6, parts))
   game.wait(18s)
   expect game.screen().contains("Solos nobody ordered: 18")
