@@ -1,4 +1,4 @@
-import ./helpers { part_for }
+import ./helpers { look_at, part_for }
 import ./judging
 import ./musician { Slip }
 
@@ -65,12 +65,6 @@ test "counts move on every fourth beat, until the last bar is over" {
 // Waits for this beat of this bar, counting both from one.
 fn Concert.wait_for(edit self, bar: Int, beat: Int) { @wait(4 * bar + beat - 5 - @beat) }
 
-fn Concert.look_at(edit self, aim: Aim) {
-  while @aim != aim {
-    @sweep(if @aim < aim { :right } else { :left })
-  }
-}
-
 fn Concert.verdicts_at_end(edit self) -> List<judging.Verdict> {
   while @has_beats_left() { @next_beat() }
   @musicians.map(player => judging.judge(player.part.cues[0], player.entrances.get(0)))
@@ -81,7 +75,7 @@ test "a keen player is put wrong by the glare that saves a neighbor, and then pu
   tuba = Part { ..part_for(:tuba, [20], [(10, :skip)]), duck_offset: 3 }
   cello = Part { instrument: :cello, cues: [20], temperament: :keen }
   var concert = Concert.new(24, [tuba, cello])
-  concert.look_at(9)
+  look_at(edit concert, 9)
   concert.wait_for(10, 2)
   expect concert.counts() == [11, 10]
   concert.express(:glare)
@@ -104,7 +98,7 @@ test "a shy player heeds every glare of one beat, hides for four, and rejoins th
   // These are all the rhythms that have the flute up on the second beat of bar 5.
   flute = Part { instrument: :flute, cues: [20], duck_offset: each(0, 4, 5, 6), temperament: :shy }
   var concert = Concert.new(24, [flute])
-  concert.look_at(4)
+  look_at(edit concert, 4)
   concert.wait_for(5, 2)
   var never_glared = copy concert
   concert.express(:glare)
@@ -150,7 +144,7 @@ fn followers(trumpet_slips: [(Int, Slip)], oboe_cues: [Int] = [20]) -> Concert {
 }
 
 fn Concert.express_at_trumpet(edit self, expression: Expression) {
-  @look_at(4)
+  look_at(edit self, 4)
   @express(expression)
 }
 
@@ -248,7 +242,7 @@ test "a skip that stops just short of the cue is copied, and so is a repeat howe
 }
 
 fn Concert.express_at_oboe(edit self, expression: Expression) {
-  @look_at(6)
+  look_at(edit self, 6)
   @express(expression)
 }
 

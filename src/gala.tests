@@ -1,3 +1,4 @@
+import ./helpers { look_at }
 import ./judging
 import ./musician { Expression, Musician }
 import ./seating { Instrument }
@@ -58,8 +59,8 @@ fn is_only_reached_with_keen(take performance: Concert, place: Size) -> Bool {
   made = performance.musicians[place].entrances.size
   var is_reached = false
   while performance.musicians[place].entrances.size == made and performance.has_beats_left() {
-    while performance.aim > 0 { performance.sweep(:left) }
-    for _ in 0..12 {
+    for aim in 0..=11 {
+      look_at(edit performance, aim)
       if performance.has_eye_of(performance.musicians[place]) {
         is_reached = true
         if not performance.musicians.any(other => {
@@ -70,8 +71,6 @@ fn is_only_reached_with_keen(take performance: Concert, place: Size) -> Bool {
           return false
         }
       }
-
-      performance.sweep(:right)
     }
 
     // A count that's behind can't be mended once its cue has gone by.

@@ -1,6 +1,6 @@
 import random
 import ./erratic
-import ./helpers { part_for }
+import ./helpers { look_at, part_for }
 import ./musician { Part }
 import ./program { Piece }
 import ./seating { Instrument }
@@ -46,7 +46,7 @@ test "the eyebrows show the expression, and the pupils follow the gaze" {
   var performance = Concert.new(24, [])
   expect drawn(performance).contains("▄▄▄▄▄ ▄▄▄▄▄") and drawn(performance).contains("( o ) ( o )")
   expect drawn(performance, :nod).contains("▄▀▀▀▄ ▄▀▀▀▄")
-  for _ in 0..5 { performance.sweep(:left) }
+  look_at(edit performance, 0)
   expect drawn(performance, :glare).contains("▀▀█▄▄ ▄▄█▀▀")
   expect drawn(performance, :glare).contains("(●  ) (●  )")
 }
@@ -123,8 +123,8 @@ test "the count-in covers nothing, wherever I look" (seed: u64) {
     Part { instrument, cues: [7], temperament: :copycat(near[rng.below(near.size)]) }
   }))
 
-  for _ in 0..5 { performance.sweep(:left) }
   for aim in 0..=11 {
+    look_at(edit performance, aim)
     var frame = stage.draw(performance, none)
     draw(edit frame, "Trio", performance, none)
     without = frame.text()
@@ -132,8 +132,6 @@ test "the count-in covers nothing, wherever I look" (seed: u64) {
     counted = frame.text()
     expect counted.contains("COUNT-IN") and counted.contains("SHORT BEAT") == is_beat_short
     for row, line in without.lines() { expect counted.lines()[row].starts_with(line.trim_end()) }
-
-    performance.sweep(:right)
   }
 }
 

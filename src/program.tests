@@ -1,3 +1,4 @@
+import ./helpers { look_at }
 import ./judging { Verdict }
 import ./musician { Musician }
 
@@ -16,14 +17,12 @@ fn slip_count(performance: Concert) -> Int {
 
 // Sweeps the whole stage, and makes a face wherever it would reach just one player, who is lost.
 fn mend_lone_players(edit performance: Concert) {
-  while performance.aim > 0 { performance.sweep(:left) }
-  for _ in 0..12 {
+  for aim in 0..=11 {
+    look_at(edit performance, aim)
     reached = performance.musicians.filter(player => performance.has_eye_of(player))
     if reached is [player] and player.count != performance.bar() {
       performance.express(if player.count < performance.bar() { :nod } else { :glare })
     }
-
-    performance.sweep(:right)
   }
 }
 

@@ -2,7 +2,7 @@ import random
 import ./app { Show }
 import ./erratic
 import ./gala
-import ./helpers { part_for }
+import ./helpers { look_at, part_for }
 import ./musician { Part, Slip }
 import ./program { Piece }
 
@@ -82,9 +82,7 @@ test "the players marked in the gaze are the ones whom a glare reaches" (
   var rng = random.new(seed)
   var performance = piece.perform(edit rng)
   while performance.beat < beats and performance.has_beats_left() { performance.next_beat() }
-  while performance.aim != aim {
-    performance.sweep(if performance.aim < aim { :right } else { :left })
-  }
+  look_at(edit performance, aim)
 
   frame = draw(performance, none)
   before = copy performance.musicians
@@ -295,16 +293,14 @@ test "the light falls on the seats in the gaze, whether or not they're taken" {
   )
   seated = Instrument.all.first_items(each(0, 18))
   var performance = Concert.new(12, seated.map(instrument => Part { instrument, cues: [7] }))
-  for _ in 0..5 { performance.sweep(:left) }
   for aim in 0..=11 {
+    look_at(edit performance, aim)
     frame = draw(performance, gesture)
     for instrument in Instrument.all {
       (column, row) = face_cell(instrument)
       is_lit = instrument.line - aim is 0 | 1
       expect background_at(frame, column, row) == if is_lit { light } else { palette.dark }
     }
-
-    performance.sweep(:right)
   }
 }
 
@@ -367,11 +363,8 @@ test "each temperament can be read under its player, and covers nobody" (seed: u
 
   var tagged = Concert.new(12, parts)
   var plain = Concert.new(12, Instrument.all.map(instrument => Part { instrument, cues: [7] }))
-  while tagged.aim != aim {
-    direction: seating.Direction = if tagged.aim < aim { :right } else { :left }
-    tagged.sweep(direction)
-    plain.sweep(direction)
-  }
+  look_at(edit tagged, aim)
+  look_at(edit plain, aim)
 
   (with_tags, without) = (draw(tagged, none).text(), draw(plain, none).text())
   expect Instrument.all.map(instrument => tag_in(with_tags.lines(), instrument)) == tags
