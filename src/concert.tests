@@ -1,4 +1,4 @@
-import ./helpers { look_at, part_for }
+import ./helpers { look_at, part_for, play_to_end }
 import ./judging
 import ./musician { Slip }
 
@@ -66,7 +66,7 @@ test "counts move on every fourth beat, until the last bar is over" {
 fn Concert.wait_for(edit self, bar: Int, beat: Int) { @wait(4 * bar + beat - 5 - @beat) }
 
 fn Concert.verdicts_at_end(edit self) -> List<judging.Verdict> {
-  while @has_beats_left() { @next_beat() }
+  play_to_end(edit self)
   @musicians.map(player => judging.judge(player.part.cues[0], player.entrances.get(0)))
 }
 

@@ -13,3 +13,7 @@ pub fn look_at(edit performance: Concert, aim: Aim) {
     performance.sweep(if performance.aim < aim { :right } else { :left })
   }
 }
+
+pub fn play_to_end(edit performance: Concert) {
+  while performance.has_beats_left() { performance.next_beat() }
+}

@@ -1,8 +1,8 @@
 import ./concert { Concert }
-import ./helpers { part_for }
+import ./helpers { part_for, play_to_end }
 
-fn finish(edit performance: Concert) -> List<Finding> {
-  while performance.has_beats_left() { performance.next_beat() }
+fn findings_at_end(edit performance: Concert) -> List<Finding> {
+  play_to_end(edit performance)
   findings(performance.musicians)
 }
 
@@ -21,7 +21,7 @@ test "a glare saves the player who skipped, and misleads the one in front" {
     part_for(:tuba, [4]),
   ])
   performance.express(:glare)
-  expect finish(edit performance)
+  expect findings_at_end(edit performance)
       .map(found => (found.instrument, found.verdict(), found.was_misled()))
     == [(:tuba, :unaided, false), (:viola, :late(1), true), (:oboe, :saved, false)]
 }
@@ -30,19 +30,19 @@ test "a nod that's taken back earns no credit" {
   var performance = Concert.new(9, [part_for(:oboe, [6])])
   performance.express(:nod)
   performance.express(:glare)
-  expect finish(edit performance).map(found => found.verdict()) == [:unaided]
+  expect findings_at_end(edit performance).map(found => found.verdict()) == [:unaided]
 }
 
 test "a player's own slip isn't blamed on the conductor" {
   var performance = Concert.new(9, [part_for(:oboe, [6], [(2, :skip)])])
-  expect finish(edit performance).map(found => (found.verdict(), found.was_misled()))
+  expect findings_at_end(edit performance).map(found => (found.verdict(), found.was_misled()))
     == [(:early(1), false)]
 }
 
 test "a player who is held back past the end has missed the entrance" {
   var performance = Concert.new(9, [part_for(:oboe, [6])])
   for _ in 0..4 { performance.express(:glare) }
-  expect finish(edit performance).map(found => found.verdict()) == [:missed]
+  expect findings_at_end(edit performance).map(found => found.verdict()) == [:missed]
 }
 
 test "stars follow the share of the trouble that was averted" {

@@ -1,4 +1,4 @@
-import ./helpers { look_at }
+import ./helpers { look_at, play_to_end }
 import ./judging { Verdict }
 import ./musician { Musician }
 
@@ -148,7 +148,7 @@ test "players skip numbers and repeat them" {
 
 test "a conductor who does nothing saves nothing, and gets solos" (piece: Piece, seed: u64) {
   var performance = performance_of(piece, seed)
-  while performance.has_beats_left() { performance.next_beat() }
+  play_to_end(edit performance)
   expect not verdicts(performance).has(:saved)
   expect verdicts(performance).any(verdict => verdict is :early(_) | :late(_))
 }
