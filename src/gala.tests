@@ -1,4 +1,4 @@
-import ./helpers { look_at }
+import ./helpers { Press, look_at, maestro_presses }
 import ./judging
 import ./musician { Expression, Musician }
 import ./seating { Instrument }
@@ -94,20 +94,8 @@ test "some slip can only be mended by putting a keen player wrong" (piece: Piece
   expect dilemmas >= 1
 }
 
-// Returns the faces that the maestro makes up to and including this beat, with their beats and
-// aims.
-fn faces_until(take performance: Concert, last_beat: Size) -> List<(Int, Int, Expression)> {
-  var faces = List<(Int, Int, Expression)>()
-  loop {
-    for keys_left in [3, 2, 1] {
-      key = maestro.next_key(performance, keys_left) else continue
-      if key is :express(expression) { faces.push((performance.beat, performance.aim, expression)) }
-      key.press(edit performance)
-    }
-
-    if performance.beat == last_beat { return faces }
-    performance.next_beat()
-  }
+fn faces_until(performance: Concert, last_beat: Size) -> List<Press> {
+  maestro_presses(performance, last_beat).filter(press => press.key is :express(_))
 }
 
 test "until the beat after a slip, the maestro's faces are as if it weren't written" (

@@ -1,5 +1,6 @@
 // Helpers that the tests of several modules share.
 import ./concert { Concert }
+import ./maestro { Key }
 import ./musician { Part, Slip }
 import ./seating { Aim, Instrument }
 
@@ -16,4 +17,22 @@ pub fn look_at(edit performance: Concert, aim: Aim) {
 
 pub fn play_to_end(edit performance: Concert) {
   while performance.has_beats_left() { performance.next_beat() }
+}
+
+// `aim` is where the gaze was just before the key.
+pub data Press { beat: Size, aim: Aim, key: Key }
+
+// Returns each key that the maestro presses, up to and including this beat.
+pub fn maestro_presses(take performance: Concert, last_beat: Size) -> List<Press> {
+  var presses = List<Press>()
+  loop {
+    for keys_left in [3, 2, 1] {
+      key = maestro.next_key(performance, keys_left) else continue
+      presses.push(Press { beat: performance.beat, aim: performance.aim, key })
+      key.press(edit performance)
+    }
+
+    if performance.beat == last_beat { return presses }
+    performance.next_beat()
+  }
 }

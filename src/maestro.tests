@@ -1,21 +1,10 @@
-import ./helpers { part_for }
+import ./helpers { maestro_presses, part_for }
 import ./musician { Part, Slip }
 import ./seating { Instrument }
 
-// Returns each key that the maestro presses, with its beat.
-fn keys_for(take performance: Concert) -> List<(Int, Key)> {
-  var keys = List<(Int, Key)>()
-  while performance.has_beats_left() {
-    for keys_left in [3, 2, 1] {
-      key = next_key(performance, keys_left) else continue
-      keys.push((performance.beat, key))
-      key.press(edit performance)
-    }
-
-    performance.next_beat()
-  }
-
-  keys
+// Returns each key that the maestro presses in the whole piece, with its beat.
+fn keys_for(performance: Concert) -> List<(Int, Key)> {
+  maestro_presses(performance, 4 * performance.last_bar - 1).map(press => (press.beat, press.key))
 }
 
 test "the maestro does nothing while everybody counts right" {
