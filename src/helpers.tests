@@ -36,3 +36,34 @@ pub fn maestro_presses(take performance: Concert, last_beat: Size) -> List<Press
     performance.next_beat()
   }
 }
+
+// Returns the column and row of the middle of a player's face, going by where their name is drawn.
+pub fn find_face(lines: [Str], instrument: Instrument) -> (Int, Int) {
+  name_row = match instrument.row {
+    :back => 5
+    :middle => 10
+    :front => 15
+  }
+
+  (before, some(_)) = lines[name_row].cut_text(instrument.title) else panic("a name is missing")
+  (before.char_count() + instrument.title.size / 2, name_row - 2)
+}
+
+pub table Feature | rows_below_face: Int {
+  bubble          | -1
+  face            | 0
+  stand           | 1
+}
+
+// Reads the eight cells around the middle of a player, without the edges of the gaze. That's all
+// the room there is between neighbors in the front row.
+pub fn text_in(lines: [Str], instrument: Instrument, feature: Feature) -> Text {
+  (column, row) = find_face(lines, instrument)
+  cells = lines[row + feature.rows_below_face].pad_end(80).char_list()
+  var text = ""
+  for cell in cells[column - 4..column + 4] {
+    text.push_char(if cell == '·' { ' ' } else { cell })
+  }
+
+  copy text.trim()
+}

@@ -2,52 +2,39 @@ import random
 import ./app { Show }
 import ./erratic
 import ./gala
-import ./helpers { look_at, part_for }
+import ./helpers { Feature, find_face, look_at, part_for, text_in }
 import ./musician { Part, Slip }
 import ./program { Piece }
 
-// Returns the eight cells around the middle of a player, this many rows below the face. That's all
-// the room there is between neighbors in the front row.
-fn text_in(lines: [Str], instrument: Instrument, rows_down: Int) -> Text {
-  (column, row) = face_cell(instrument)
-  cells = lines[row + rows_down].pad_end(columns).char_list()
-  var text = ""
-  for cell in cells[column - 4..column + 4] {
-    text.push_char(if cell == '·' { ' ' } else { cell })
-  }
-
-  copy text.trim()
-}
-
-fn text_at(frame: Frame, instrument: Instrument, rows_down: Int) -> Text {
-  text_in(frame.text().lines(), instrument, rows_down)
+fn text_at(frame: Frame, instrument: Instrument, feature: Feature) -> Text {
+  text_in(frame.text().lines(), instrument, feature)
 }
 
 // Returns what's drawn for a lone flutist, whose cue is bar 7, on each of these beats.
-fn flute_on(beats: [Int], rows_down: Int, slips: [(Int, Slip)] = []) -> List<Text> {
+fn flute_on(beats: [Int], feature: Feature, slips: [(Int, Slip)] = []) -> List<Text> {
   var performance = Concert.new(12, [part_for(:flute, [7], slips)]), seen = List<Text>()
   for beat in beats {
     while performance.beat < beat { performance.next_beat() }
-    seen.push(text_at(draw(performance, none), :flute, rows_down))
+    seen.push(text_at(draw(performance, none), :flute, feature))
   }
 
   seen
 }
 
 test "a bubble shows a slip as it happens, and then how far out the count is" {
-  expect flute_on([4, 8, 10, 12], -1) == ["(2)", "(3)", "(3)", "(4)"]
-  expect flute_on([4, 8, 10, 12], -1, [(3, :skip)]) == ["(2)", "(2,4)", "(4)+1", "(5)+1"]
-  expect flute_on([4, 8, 10, 12], -1, [(3, :repeat)]) == ["(2)", "(2,2)", "(2)-1", "(3)-1"]
+  expect flute_on([4, 8, 10, 12], :bubble) == ["(2)", "(3)", "(3)", "(4)"]
+  expect flute_on([4, 8, 10, 12], :bubble, [(3, :skip)]) == ["(2)", "(2,4)", "(4)+1", "(5)+1"]
+  expect flute_on([4, 8, 10, 12], :bubble, [(3, :repeat)]) == ["(2)", "(2,2)", "(2)-1", "(3)-1"]
 }
 
 test "a player gives a beat's warning before ducking, and before coming back" {
-  expect flute_on([2, 3, 4, 6, 7], 0) == ["(o_o)", "(._.)", "_,,,_", `_\|/_`, "(o_o)"]
+  expect flute_on([2, 3, 4, 6, 7], :face) == ["(o_o)", "(._.)", "_,,,_", `_\|/_`, "(o_o)"]
 }
 
 test "a keen player never looks like ducking" {
   var performance = Concert.new(12, [Part { instrument: :flute, cues: [7], temperament: :keen }])
   for _ in 0..each(0..7) { performance.next_beat() }
-  expect text_at(draw(performance, none), :flute, 0) == "(o_o)"
+  expect text_at(draw(performance, none), :flute, :face) == "(o_o)"
 }
 
 test "a shy player warns of hiding, and their hair only stands up if they're coming back" {
@@ -59,18 +46,18 @@ test "a shy player warns of hiding, and their hair only stands up if they're com
   for _ in 0..17 { performance.next_beat() }
   performance.express(:glare)
   for face in [">(._.)<", "_,,,_", "_,,,_", "_,,,_", last_hidden, next] {
-    expect text_at(draw(performance, none), :flute, 0) == face
+    expect text_at(draw(performance, none), :flute, :face) == face
     performance.next_beat()
   }
 }
 
 test "a stand shows the cue, in capitals once it's near" {
-  expect flute_on([8, 12, 24], 1) == ["[at  7]", "[AT  7]", "[ end ]"]
+  expect flute_on([8, 12, 24], :stand) == ["[at  7]", "[AT  7]", "[ end ]"]
 }
 
 test "a solo doesn't look like the music that was written" {
-  expect flute_on([24, 36], -1) == ["♪ ♫ ♪", ""]
-  expect flute_on([20], -1, [(3, :skip)]) == ["♪!?♫!"]
+  expect flute_on([24, 36], :bubble) == ["♪ ♫ ♪", ""]
+  expect flute_on([20], :bubble, [(3, :skip)]) == ["♪!?♫!"]
 }
 
 test "the players marked in the gaze are the ones whom a glare reaches" (
@@ -89,7 +76,7 @@ test "the players marked in the gaze are the ones whom a glare reaches" (
   performance.express(:glare)
   for i, player in before {
     instrument = player.part.instrument
-    is_marked = text_at(frame, instrument, 0) is ">(o_o)<" | ">(._.)<"
+    is_marked = text_at(frame, instrument, :face) is ">(o_o)<" | ">(._.)<"
     expect is_marked == (performance.musicians[i].count != player.count)
   }
 }
@@ -150,8 +137,9 @@ fn expect_true_stage(current: Show, witnesses: [Instrument], glares: Glares) {
   in_reach = moved_by(:glare, performance)
   for player in performance.musicians {
     instrument = player.part.instrument
-    above = text_in(lines, instrument, -1)
-    face = text_in(lines, instrument, 0)
+    expect find_face(lines, instrument) == face_cell(instrument)
+    above = text_in(lines, instrument, :bubble)
+    face = text_in(lines, instrument, :face)
     made = player.entrances.size
     if player.bars_to_play > 0 {
       is_solo = player.entrances[made - 1].bar != player.part.cues[made - 1]
@@ -165,7 +153,7 @@ fn expect_true_stage(current: Show, witnesses: [Instrument], glares: Glares) {
       expect above == bubble_for(player, performance.beat)
     }
 
-    expect text_in(lines, instrument, 1) == match player.part.cues.get(made) {
+    expect text_in(lines, instrument, :stand) == match player.part.cues.get(made) {
       some(cue) if cue - player.count <= 3 => "[AT {"{cue}".pad_start(2)}]"
       some(cue) => "[at {"{cue}".pad_start(2)}]"
       none => "[ end ]"
@@ -241,7 +229,7 @@ fn expect_warning_of_next_beat(edit current: Show) {
   for before in stages {
     lines = before.lines()
     for player in current.concert.musicians.filter(player => player.is_counting()) {
-      face = text_in(lines, player.part.instrument, 0)
+      face = text_in(lines, player.part.instrument, :face)
       if face == "(-o-)" { continue }
       has_dropped_eyes = face.contains("(.") and face.contains(".)")
       is_up = player.is_looking_up(current.concert.beat)
@@ -260,7 +248,7 @@ test "a bubble's hint says how many bars out the count is" {
     (:glare, 11, "(-10)"),
   )
   for _ in 0..times { performance.express(expression) }
-  expect text_at(draw(performance, none), :viola, -1) == bubble
+  expect text_at(draw(performance, none), :viola, :bubble) == bubble
 }
 
 test "the beam that's drawn crosses just the faces that are in the gaze" {
@@ -325,14 +313,14 @@ test "a count that's glared far below zero doesn't cover the next bubble" {
   ])
   for _ in 0..300 { performance.express(:glare) }
   frame = draw(performance, none)
-  expect text_at(frame, :viola, -1) == "(-299)" and text_at(frame, :violin, -1) == "(1)"
+  expect text_at(frame, :viola, :bubble) == "(-299)" and text_at(frame, :violin, :bubble) == "(1)"
 }
 
 test "a count that's far below zero is shown alone, even as it slips" {
   var performance = Concert.new(12, [part_for(:viola, [7], [(2, :skip)])])
   for _ in 0..300 { performance.express(:glare) }
   for _ in 0..4 { performance.next_beat() }
-  expect text_at(draw(performance, none), :viola, -1) == "(-297)"
+  expect text_at(draw(performance, none), :viola, :bubble) == "(-297)"
 }
 
 // Returns the whole word that's under the middle of a player's name.

@@ -2,7 +2,7 @@
 import extra/term_ui as ui
 import /src/app { App, Show }
 import /src/concert { Concert }
-import /src/helpers { part_for }
+import /src/helpers { part_for, text_in }
 import /src/program { Piece }
 import /src/seating { Instrument }
 import /src/view
@@ -182,23 +182,9 @@ pub fn Game.number_shown(edit self) -> Int? {
 pub fn Game.warns_of_short_beat(edit self) -> Bool { @screen().contains("SHORT BEAT") }
 
 pub fn Game.bubble(edit self, instrument: Instrument) -> Text {
-  above_name(@screen(), instrument, 3)
+  text_in(@screen().lines(), instrument, :bubble)
 }
 
-pub fn Game.face(edit self, instrument: Instrument) -> Text { above_name(@screen(), instrument, 2) }
-
-// Reads what's drawn this many rows above a player's name.
-fn above_name(screen: Str, instrument: Instrument, rows_up: Int) -> Text {
-  name_row = match instrument.row {
-    :back => 5
-    :middle => 10
-    :front => 15
-  }
-
-  lines = screen.lines()
-  column = lines[name_row].cut_text(instrument.title).0.char_count() + instrument.title.size / 2
-  cells = lines[name_row - rows_up].replace("·", " ").pad_end(80).char_list()
-  var text = ""
-  for cell in cells[column - 4..column + 4] { text.push_char(cell) }
-  copy text.trim()
+pub fn Game.face(edit self, instrument: Instrument) -> Text {
+  text_in(@screen().lines(), instrument, :face)
 }
