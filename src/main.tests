@@ -70,6 +70,24 @@ test "a seed that isn't a number is refused" {
   expect main() == 2
 }
 
+test "a gala opens with the smallest seed, and with the largest" {
+  run_as_written()
+  Env.arguments = ["--seed", each("0", "18446744073709551615")]
+  Stdin.after(1s, "d\r")
+  Stdin.after(2s, "q")
+  expect main() == 0
+
+  // Only cells that change are written, so the title arrives a word at a time.
+  expect Stdout.out.contains("Gala:") and Stdout.out.contains("COUNT-IN")
+}
+
+test "a seed that's out of range is refused" {
+  run_as_written()
+  Env.arguments = ["--seed", each("-1", "18446744073709551616")]
+  expect main() == 2
+  expect Log.lines.any(line => line.contains("--seed") and line.contains("out of range"))
+}
+
 test "a concert that's paused twice in each of its seconds still ends on time" {
   run_as_written()
   Env.arguments = ["--seed", "3"]

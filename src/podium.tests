@@ -51,6 +51,16 @@ test "the eyebrows show the expression, and the pupils follow the gaze" {
   expect drawn(performance, :glare).contains("(●  ) (●  )")
 }
 
+test "the pupils are to the left for four aims, in the middle for four, and to the right for four" {
+  var performance = Concert.new(24, [])
+  for third, eye in ["(o  )", "( o )", "(  o)"] {
+    for aim in 4 * third..4 * third + 4 {
+      look_at(edit performance, aim)
+      expect drawn(performance).contains("@( {eye} {eye} )@")
+    }
+  }
+}
+
 test "the critic notes saves and solos as they happen, with the latest first" {
   parts = [
     part_for(:oboe, [5], [(2, :skip)]),

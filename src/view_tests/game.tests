@@ -76,6 +76,16 @@ pub fn Game.wait(edit self, time: Duration) {
   }
 }
 
+// Waits for the start of this beat of this bar, counting both from one.
+pub fn Game.wait_for(edit self, bar: Int, beat: Int) {
+  wanted = 4 * (bar - 1) + beat - 1
+  while @concert().beat < wanted {
+    @wait(@session.next_timeout() else panic("the concert isn't running"))
+  }
+
+  expect @concert().beat == wanted
+}
+
 // The machine stalls, so the view doesn't run until this time is over.
 pub fn Game.stall(edit self, time: Duration) {
   @session.advance(time)

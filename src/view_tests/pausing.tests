@@ -38,6 +38,21 @@ test "Esc walks out, but only from a pause" {
   expect game.screen().contains("The baton is lost")
 }
 
+test "neither space nor Esc ends a pause while the terminal is too small" {
+  var game = Game.opened(1, :serenade)
+  game.wait(each(0s, 4s))
+  game.hold(:space_bar)
+  game.hold(:narrow_and_short)
+  waiting = game.screen()
+  for key in [" ", escape] {
+    game.press(key)
+    expect game.screen() == waiting
+  }
+
+  game.release(:narrow_and_short)
+  expect game.help().contains("PAUSED") and game.number_shown() is none
+}
+
 test "after a pause, I'm counted in over the same stage, and the beat carries on" {
   var game = Game.opened(1, :overture)
   game.sit_through_count_in(650ms)

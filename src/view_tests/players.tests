@@ -99,3 +99,17 @@ test "a copycat whose leader I mended early doesn't skip into a solo later" {
   :reviewed(_, notice) = game.state.scene else panic("there's no review")
   expect not notice.solos.any(solo => solo.instrument is :trumpet and solo.cue == 15)
 }
+
+test "a glare takes the leader's slip out of their bubble, but the copycat still makes it" {
+  var game = Game.opened(5017, :overture, is_gala: true)
+  game.sit_through_count_in(650ms)
+  game.press(left + left)
+  game.wait_for(bar: 4, beat: 1)
+  expect game.bubble(:flute) == "(3,3)"
+  game.press("g")
+  expect game.bubble(:flute) == "(2)-2"
+  game.wait_for(bar: 5, beat: 1)
+  expect game.bubble(:trumpet) == "(4,4)"
+  game.wait_for(bar: 5, beat: 3)
+  expect game.bubble(:trumpet) == "(4)-1"
+}

@@ -1,9 +1,29 @@
-// The review that follows a concert, as it's read on the screen.
+// What the critic writes, as it's read on the screen: the notes, and then the review.
 import /src/concert { Concert }
 import /src/erratic
 import /src/helpers { part_for }
 import /src/seating
-import ./game { Game, down, duet }
+import ./game { Game, down, duet, left }
+
+// Reads all that's to the right of my face, between the critic's heading and the line of help.
+fn Game.notes(edit self) -> List<Text> {
+  screen = @screen()
+  screen.lines()[18..23]
+    .map(line => line.pad_end(80).char_list()[52..].map(cell => "{cell}").join(""))
+    .map(note => copy note.trim())
+    .filter(note => not note.is_empty())
+}
+
+test "the critic has just four notes, from the latest bars, and in the score's order within one" {
+  var game = Game.opened(5017, :overture, is_gala: true)
+  game.sit_through_count_in(650ms)
+  game.press(left + left)
+  game.wait_for(bar: 4, beat: 2)
+  game.press("n")
+  game.wait_for(bar: 13, beat: 1)
+  expect game.notes()
+    == ["13: Violin saved!", "13: Horn 1 bar early", "12: Viola 1 bar late", "9: Flute saved!"]
+}
 
 test "the review follows the last beat, and lists the solo" {
   var game = duet()
@@ -23,6 +43,17 @@ test "a glare that's aimed past the trumpet saves the oboe" {
   expect game.screen().contains("Solos nobody ordered: 0")
 }
 
+test "a nod that mended a count is still blamed, if the player then skips in the same rest" {
+  var game = Game.opened(1, :serenade)
+  game.wait_for(bar: 15, beat: 3)
+  expect game.bubble(:trumpet) == "(14)-1"
+  game.press("n")
+  expect game.bubble(:trumpet) == "(15)"
+  game.wait(30s)
+  solo = "Trumpet, 1 bar early for bar 22 (you nodded): nobody arrived again."
+  expect game.screen().contains(solo)
+}
+
 test "a long review scrolls to its end" {
   parts = seating.Instrument.all.map(instrument => part_for(instrument, [2, 6], [(2, :repeat)]))
   var game = Game.playing(Concert.new(6, parts))
@@ -32,6 +63,20 @@ test "a long review scrolls to its end" {
   game.press(down.repeat(40))
   expect game.screen().contains("Bass, due at bar 6, is believed to be still counting.")
   expect game.screen().contains("Entrances that needed no help: 0")
+}
+
+test "a replay's review opens at its top, however far I scrolled the one before" {
+  var game = Game.opened(201, :symphony, is_gala: true)
+  game.sit_through_count_in(520ms)
+  game.wait(520ms * 176)
+  first = game.screen()
+  expect first.contains("Entrances saved")
+  game.press(down.repeat(10))
+  expect not game.screen().contains("Entrances saved")
+  game.press("r")
+  game.sit_through_count_in(520ms)
+  game.wait(520ms * 176)
+  expect game.screen() == first
 }
 
 test "every entrance of a symphony can be scrolled to on the smallest screen" (seed: u64) {
