@@ -6,7 +6,7 @@ import ./podium
 import ./program { Piece }
 
 // Returns the position in `Piece.all` that's selected now.
-pub fn show(selected: Size, is_gala: Bool) -> Size {
+pub fn draw(selected: Size, is_gala: Bool) -> Size {
   ui.label("C O N D U C T I N G   B Y   E Y E B R O W", style: palette.gold, align: :center)
   ui.spacer()
   ui.canvas(height: :fixed(5), (edit frame) => {

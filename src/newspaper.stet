@@ -9,7 +9,7 @@ const column_width = 25
 
 fn star_marks(stars: Stars) -> Text { "★".repeat(stars) + "☆".repeat(5 - stars) }
 
-pub fn show(title: Str, notice: Review) {
+pub fn draw(title: Str, notice: Review) {
   stars = notice.stars()
   ui.label("T H E   E V E N I N G   S E M I Q U A V E R", style: palette.muted, align: :center)
   ui.separator()

@@ -6,7 +6,7 @@ import ./seating { Instrument }
 fn printed(findings: [Finding]) -> List<Text> {
   var session = ui.Session.new((78, 90))
   notice = Review(findings)
-  page = session.render((edit provider) => with ui.View = edit provider { show("Trio", notice) })
+  page = session.render((edit provider) => with ui.View = edit provider { draw("Trio", notice) })
   rows = page.text().lines().map(row => copy row.trim()).filter(row => not row.is_empty())
   copy rows[6..]
 }
@@ -103,7 +103,7 @@ test "the headline, the opinion and the stars agree" {
   }))
 
   var session = ui.Session.new((78, 24))
-  page = session.render((edit provider) => with ui.View = edit provider { show("Trio", notice) })
+  page = session.render((edit provider) => with ui.View = edit provider { draw("Trio", notice) })
   expect page.text().contains("Trio  {marks}") and page.text().contains(headline)
   expect page.text().contains(opinion)
 }

@@ -23,7 +23,7 @@ const gala_review_help = "↑ ↓ scroll    r again    m maestro    enter anothe
 
 // This runs again after every key or timer, so the state only changes inside a handler, or by a
 // call that does nothing the second time.
-pub fn show(edit state: App) {
+pub fn draw(edit state: App) {
   match edit state.scene {
     :foyer => choose_piece(edit state)
     :on_stage(_) => ui.with_size((columns, rows) => conduct(edit state, columns, rows))
@@ -35,7 +35,7 @@ pub fn show(edit state: App) {
 
 fn choose_piece(edit state: App) {
   page(foyer_help, () => {
-    state.selected = foyer.show(state.selected, state.wants_gala)
+    state.selected = foyer.draw(state.selected, state.wants_gala)
   })
 
   if is_pressed(:left, 'a') or is_pressed(:right, 'd') { state.wants_gala = not state.wants_gala }
@@ -46,7 +46,7 @@ fn read_review(edit state: App) {
   :reviewed(given, notice) = state.scene else panic("only a review is read")
   credit = if given.conductor is :maestro { ", conducted by the maestro" } else { "" }
   help = if given.is_gala { gala_review_help } else { review_help }
-  page(help, () => newspaper.show(title_of(given) + credit, notice))
+  page(help, () => newspaper.draw(title_of(given) + credit, notice))
   if given.is_gala and is_letter_pressed('m') { state.play_again(:maestro) }
   if is_letter_pressed('r') { state.play_again(:me) }
   if ui.is_pressed(:enter) { state.scene = :foyer }

@@ -170,7 +170,7 @@ pub fn Game.concert(self) -> Concert {
 pub fn Game.counts(self) -> List<Int> { @concert().musicians.map(player => player.count) }
 
 pub fn Game.screen(edit self) -> Text {
-  @session.render((edit provider) => with ui.View = edit provider { view.show(edit @state) }).text()
+  @session.render((edit provider) => with ui.View = edit provider { view.draw(edit @state) }).text()
 }
 
 pub fn Game.help(edit self) -> Text { copy @screen().lines()[23].trim() }
