@@ -91,6 +91,57 @@ pub fn Show.warns_of_short_beat(self) -> Bool {
   @count_in is not none and @conductor is :me and @metronome.left < @piece.beat / 2
 }
 
+// Counts in, or else gives the maestro a turn if one is due. If there's neither to do, it returns
+// true, and the caller begins the next beat or the review.
+pub fn Show.tick(edit self, now: Duration) -> Bool {
+  claim result == is_beat_spent(old self)
+  claim if result {
+    @turns_taken == 0 and identical(@concert, old @concert)
+  } else {
+    ticks_within_beat(old self, self)
+  }
+
+  if @count_in is not none {
+    @count_down(now)
+    return false
+  }
+
+  @metronome.tick(now)
+  if @conductor is :maestro and @turns_taken < keys_per_beat {
+    @give_maestro_a_turn()
+    return false
+  }
+
+  @turns_taken = 0
+  true
+}
+
+// **The maestro gets three turns in a beat, and no more.** No beat ends during a count-in.
+pub spec fn is_beat_spent(show: Show) -> Bool {
+  show.count_in is none and (show.conductor is :me or show.turns_taken >= 3)
+}
+
+// **A count-in goes 4, 3, 2, 1, and leaves the concert just as it was.** Then the piece runs. Any
+// other tick within a beat is one of the maestro's turns.
+pub spec fn ticks_within_beat(before: Show, after: Show) -> Bool {
+  if before.count_in is some(counting) {
+    identical(after.concert, before.concert)
+      and after.turns_taken == before.turns_taken
+      and if counting.number > 1 {
+        after.count_in?.number == some(counting.number - 1)
+          and after.metronome == before.metronome
+          and after.has_begun == before.has_begun
+      } else {
+        after.count_in is none
+          and after.has_begun
+          and after.metronome.since is not none
+          and after.metronome.left <= before.metronome.left
+      }
+  } else {
+    after.turns_taken == before.turns_taken + 1 and after.concert.beat == before.concert.beat
+  }
+}
+
 // Passes a beat of the count-in. After the last, the piece's own metronome starts.
 fn Show.count_down(edit self, now: Duration) {
   edit counting = @count_in else panic("there's no count-in")
@@ -102,6 +153,12 @@ fn Show.count_down(edit self, now: Duration) {
     @count_in = none
     @has_begun = true
   }
+}
+
+fn Show.give_maestro_a_turn(edit self) {
+  key = maestro.next_key(@concert, keys_per_beat - @turns_taken)
+  @turns_taken += 1
+  if key is some(chosen) { @press(chosen) }
 }
 
 // My keys and the maestro's both come here.
@@ -196,47 +253,19 @@ pub fn App.play_again(edit self, conductor: Conductor) {
   @scene = :on_stage(Show(given.piece, given.concert.from_the_top(), given.is_gala, conductor))
 }
 
-// Counts in, or else gives the maestro a turn if one is due, or else begins the next beat.
 pub fn App.tick(edit self, now: Duration) {
-  // **A count-in goes 4, 3, 2, 1, and leaves the concert just as it was.** Then the piece runs.
-  claim if old @scene is :on_stage(before) and before.count_in is some(counting) {
-    @scene is :on_stage(after)
-      and identical(after.concert, before.concert)
-      and if counting.number > 1 {
-        after.count_in?.number == some(counting.number - 1)
-          and after.metronome == before.metronome
-          and after.has_begun == before.has_begun
-      } else {
-        after.count_in is none
-          and after.has_begun
-          and after.metronome.since is not none
-          and after.metronome.left <= before.metronome.left
+  claim old @scene is :on_stage(before)
+    and if is_beat_spent(before) {
+      if @scene is :on_stage(after) {
+        after.turns_taken == 0 and after.concert.beat == before.concert.beat + 1
       }
-  }
-
-  // **The maestro gets three turns in a beat, and no more.**
-  claim if old @scene is :on_stage(before) and @scene is :on_stage(after) {
-    if before.count_in is not none {
-      after.turns_taken == before.turns_taken and after.concert.beat == before.concert.beat
-    } else if before.conductor is :maestro and before.turns_taken < 3 {
-      after.turns_taken == before.turns_taken + 1 and after.concert.beat == before.concert.beat
     } else {
-      after.turns_taken == 0 and after.concert.beat == before.concert.beat + 1
+      @scene is :on_stage(after) and ticks_within_beat(before, after)
     }
-  }
 
-  :on_stage(show) = edit @scene else panic("the metronome only ticks on stage")
-  if show.count_in is not none { return show.count_down(now) }
-
-  show.metronome.tick(now)
-  if show.conductor is :maestro and show.turns_taken < keys_per_beat {
-    key = maestro.next_key(show.concert, keys_per_beat - show.turns_taken)
-    show.turns_taken += 1
-    if key is some(chosen) { show.press(chosen) }
-  } else {
-    show.turns_taken = 0
-    @next_beat()
-  }
+  :on_stage(current) = edit @scene else panic("the metronome only ticks on stage")
+  is_beat_over = current.tick(now)
+  if is_beat_over { @next_beat() }
 }
 
 // The review follows the last beat.
@@ -252,9 +281,9 @@ pub fn App.next_beat(edit self) {
       and accounts_for(notice, before.concert.musicians)
   }
 
-  :on_stage(show) = edit @scene else return
-  if show.concert.has_beats_left() { return show.concert.next_beat() }
-  @scene = :reviewed(show, Review(judging.findings(show.concert.musicians)))
+  :on_stage(current) = edit @scene else return
+  if current.concert.has_beats_left() { return current.concert.next_beat() }
+  @scene = :reviewed(current, Review(judging.findings(current.concert.musicians)))
 }
 
 // Each written entrance is under its heading, and there's nothing else.
