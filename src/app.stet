@@ -1,216 +1,12 @@
-// The state of the interface. There are no ports here, so the view says when the metronome ticks.
+// The state of the interface: which scene I'm in, and how one leads to the next.
 import random { Rng }
 import ./concert { Concert }
-import ./count_in { CountIn }
 import ./gala
 import ./judging { Finding }
-import ./maestro { Key, keys_per_beat }
-import ./metronome { Metronome }
-import ./musician { Expression, Musician }
+import ./musician { Musician }
 import ./program { Piece }
 import ./review { Review }
-import ./seating { Instrument }
-import ./stage { Gesture }
-
-pub type Conductor = me | maestro
-
-// A concert that's under way, or under review.
-pub data Show {
-  piece: Piece,
-  concert: Concert,
-  is_gala: Bool,
-  conductor: Conductor,
-  metronome: Metronome,
-  // The piece waits until this is over.
-  count_in: CountIn?,
-  // Whether the opening count-in has run to its end.
-  has_begun: Bool = false,
-  // How many turns the maestro has had in this beat. Each is a chance to press one key.
-  turns_taken: Size = 0,
-  gesture: Gesture? = none,
-  gestures_made: Int = 0,
-  is_paused: Bool = false,
-}
-
-// For the maestro, the metronome ticks for each turn as well as for the beat. So the keys are
-// spread through the beat, and whatever holds the beat holds them too.
-pub fn Show.new(
-  piece: Piece,
-  take performance: Concert,
-  is_gala: Bool = false,
-  conductor: Conductor = :me,
-) -> Show {
-  // **Every concert opens with a whole count-in, and has all of its first beat to come.**
-  claim awaits_count_in(result) and not result.has_begun
-  claim identical(result.concert, performance) and result.metronome.left == result.metronome.period
-
-  period = if conductor is :maestro { piece.beat / (keys_per_beat + 1) } else { piece.beat }
-  Show {
-    piece,
-    concert: performance,
-    is_gala,
-    conductor,
-    metronome: Metronome.new(period),
-    count_in: CountIn(piece.beat),
-  }
-}
-
-// Nothing is ticking, and there are four whole beats to count, at the piece's tempo.
-spec fn awaits_count_in(show: Show) -> Bool {
-  show.metronome.since is none
-    and show.count_in is some(counting)
-    and counting.number == 4
-    and counting.metronome.since is none
-    and counting.metronome.period == show.piece.beat
-    and counting.metronome.left == show.piece.beat
-}
-
-// The metronome that gives the next tick.
-pub fn Show.timekeeper(self) -> edit Metronome {
-  if edit @count_in is some(counting) { counting.metronome } else { @metronome }
-}
-
-// Holds the show, or lets it run. One that's held has a whole count-in ahead of it.
-pub fn Show.set_running(edit self, is_running: Bool, now: Duration) {
-  claim identical(self, Show { ..old self, metronome: @metronome, count_in: @count_in })
-
-  // **Being held starts the count-in again from 4, and nothing else here does.**
-  claim if is_running { @count_in?.number == old @count_in?.number } else { awaits_count_in(self) }
-
-  // **It wins no time in the piece's beat, which doesn't run during a count-in.**
-  claim @metronome.time_left(now) == (old @metronome).time_left(now)
-  claim if old @metronome.since is none and @count_in is not none { @metronome.since is none }
-
-  if is_running { return @timekeeper().set_running(true, now) }
-  @metronome.set_running(false, now)
-  @count_in = CountIn(@piece.beat)
-}
-
-// Whether I'm being counted in to less than half of a beat. The maestro needs no warning of that.
-pub fn Show.warns_of_short_beat(self) -> Bool {
-  @count_in is not none and @conductor is :me and @metronome.left < @piece.beat / 2
-}
-
-// Counts in, or else gives the maestro a turn if one is due. If there's neither to do, it returns
-// true, and the caller begins the next beat or the review.
-pub fn Show.tick(edit self, now: Duration) -> Bool {
-  claim result == is_beat_spent(old self)
-  claim if result {
-    @turns_taken == 0 and identical(@concert, old @concert)
-  } else {
-    ticks_within_beat(old self, self)
-  }
-
-  if @count_in is not none {
-    @count_down(now)
-    return false
-  }
-
-  @metronome.tick(now)
-  if @conductor is :maestro and @turns_taken < keys_per_beat {
-    @give_maestro_a_turn()
-    return false
-  }
-
-  @turns_taken = 0
-  true
-}
-
-// **The maestro gets three turns in a beat, and no more.** No beat ends during a count-in.
-pub spec fn is_beat_spent(show: Show) -> Bool {
-  show.count_in is none and (show.conductor is :me or show.turns_taken >= 3)
-}
-
-// **A count-in goes 4, 3, 2, 1, and leaves the concert just as it was.** Then the piece runs. Any
-// other tick within a beat is one of the maestro's turns.
-pub spec fn ticks_within_beat(before: Show, after: Show) -> Bool {
-  if before.count_in is some(counting) {
-    identical(after.concert, before.concert)
-      and after.turns_taken == before.turns_taken
-      and if counting.number > 1 {
-        after.count_in?.number == some(counting.number - 1)
-          and after.metronome == before.metronome
-          and after.has_begun == before.has_begun
-      } else {
-        after.count_in is none
-          and after.has_begun
-          and after.metronome.since is not none
-          and after.metronome.left <= before.metronome.left
-      }
-  } else {
-    after.turns_taken == before.turns_taken + 1 and after.concert.beat == before.concert.beat
-  }
-}
-
-// Passes a beat of the count-in. After the last, the piece's own metronome starts.
-fn Show.count_down(edit self, now: Duration) {
-  edit counting = @count_in else panic("there's no count-in")
-  if counting.number > 1 {
-    counting.number -= 1
-    counting.metronome.tick(now)
-  } else {
-    @metronome.take_over(counting.metronome, now)
-    @count_in = none
-    @has_begun = true
-  }
-}
-
-fn Show.give_maestro_a_turn(edit self) {
-  key = maestro.next_key(@concert, keys_per_beat - @turns_taken)
-  @turns_taken += 1
-  if key is some(chosen) { @press(chosen) }
-}
-
-// My keys and the maestro's both come here.
-pub fn Show.press(edit self, key: Key) {
-  // **During a count-in, a key can change nothing but the gaze.** So no face is kept for later.
-  claim if old @count_in is not none {
-    identical(self, Show { ..old self, concert: @concert })
-      and identical(@concert.musicians, old @concert.musicians)
-      and @concert.beat == old @concert.beat
-  }
-
-  // **Being counted back in wins me nothing at all.**
-  claim if old @count_in is not none and old @has_begun { identical(self, old self) }
-
-  // **At any other time, I can sweep.**
-  claim if key is :sweep(direction) and (old @count_in is none or not old @has_begun) {
-    @concert.aim == (old @concert.aim + if direction is :left { -1 } else { 1 }).clamp(0, 11)
-  }
-
-  match key {
-    // If I could sweep while I'm counted back in, a pause would move my gaze in no time.
-    :sweep(direction) => if @count_in is none or not @has_begun { @concert.sweep(direction) }
-    :express(expression) => if @count_in is none { @express(expression) }
-  }
-}
-
-pub fn Show.express(edit self, expression: Expression) {
-  // Those who are shown reacting are the ones who were in reach.
-  claim @gesture is some(made) and made.expression == expression
-  claim every instrument: Instrument {
-    (@gesture is some(made) and made.reached.has(instrument))
-      == any player in old @concert.musicians {
-        player.part.instrument == instrument and (old @concert).has_eye_of(player)
-      }
-  }
-
-  // **The face that I'm shown making is the one that they take to heart, once.**
-  claim @concert.beat == old @concert.beat
-    and @concert.musicians.size == old @concert.musicians.size
-  claim every i, before in old @concert.musicians {
-    if (old @concert).has_eye_of(before) {
-      musician.heeds(before, @concert.musicians[i], expression, @concert.bar(), @concert.beat)
-    } else {
-      identical(@concert.musicians[i], before)
-    }
-  }
-
-  watching = @concert.musicians.filter(player => @concert.has_eye_of(player))
-  @gesture = Gesture { expression, reached: watching.map(player => player.part.instrument) }
-  @gestures_made += 1
-  @concert.express(expression)
-}
+import ./show { Conductor, Show }
 
 pub type Scene = foyer | on_stage(Show) | reviewed(Show, Review)
 
@@ -255,12 +51,12 @@ pub fn App.play_again(edit self, conductor: Conductor) {
 
 pub fn App.tick(edit self, now: Duration) {
   claim old @scene is :on_stage(before)
-    and if is_beat_spent(before) {
+    and if show.is_beat_spent(before) {
       if @scene is :on_stage(after) {
         after.turns_taken == 0 and after.concert.beat == before.concert.beat + 1
       }
     } else {
-      @scene is :on_stage(after) and ticks_within_beat(before, after)
+      @scene is :on_stage(after) and show.ticks_within_beat(before, after)
     }
 
   :on_stage(current) = edit @scene else panic("the metronome only ticks on stage")

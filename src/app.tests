@@ -1,6 +1,8 @@
+import ./maestro
+
 fn App.tick_to_review(edit self) {
-  :on_stage(show) = edit @scene else panic("no concert is under way")
-  show.timekeeper().set_running(true, 0s)
+  :on_stage(current) = edit @scene else panic("no concert is under way")
+  current.timekeeper().set_running(true, 0s)
   while @scene is :on_stage(_) { @tick(0s) }
 }
 

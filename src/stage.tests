@@ -1,10 +1,10 @@
 import random
-import ./app { Show }
 import ./erratic
 import ./gala
 import ./helpers { Feature, find_face, look_at, part_for, text_in }
 import ./musician { Part, Slip }
 import ./program { Piece }
+import ./show { Show }
 
 fn text_at(frame: Frame, instrument: Instrument, feature: Feature) -> Text {
   text_in(frame.text().lines(), instrument, feature)

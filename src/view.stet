@@ -1,12 +1,13 @@
 // What the screen shows, and what each key does.
 import extra/term_ui as ui
 import extra/tui { Frame, Key }
-import ./app { App, Show }
+import ./app { App }
 import ./foyer
 import ./metronome { Metronome }
 import ./newspaper
 import ./palette
 import ./podium
+import ./show { Show }
 import ./stage
 
 // How long a nod or a glare stays on the conductor's face. Another can be made at any time.

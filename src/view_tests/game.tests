@@ -1,11 +1,12 @@
 // A helper for the view's tests: the whole game, which a Session runs with no terminal.
 import extra/term_ui as ui
-import /src/app { App, Show }
+import /src/app { App }
 import /src/concert { Concert }
 import /src/helpers { part_for, text_in }
 import /src/program { Piece }
 import /src/seating { Instrument }
 import /src/view
+import ../show { Show }
 
 pub const up = "\x1b[A"
 pub const down = "\x1b[B"
