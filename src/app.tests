@@ -2,7 +2,7 @@ import ./maestro
 
 fn App.tick_to_review(edit self) {
   :on_stage(current) = edit @scene else panic("no concert is under way")
-  current.timekeeper().set_running(true, 0s)
+  current.set_visible(true, 0s)
   while @scene is :on_stage(_) { @tick(0s) }
 }
 

@@ -11,6 +11,38 @@ import ./stage { Gesture }
 
 pub type Conductor = me | maestro
 
+// What a show is doing. The piece only moves while it's `playing`.
+pub type Phase =
+  | opening(CountIn)  // before the first beat
+  | playing
+  | paused(has_begun: Bool)  // leads back to `opening`, or on to `resuming` if the piece has begun
+  | resuming(CountIn)        // after a pause, or a terminal that was too small
+
+// Whether the opening count-in has run to its end.
+fn Phase.has_begun(self) -> Bool {
+  // The show's claims rely on this function and the next, so each is pinned.
+  claim result == (self is not :opening(_) | :paused(false))
+
+  match self {
+    :opening(_) => false
+    :paused(has_begun) => has_begun
+    :playing | :resuming(_) => true
+  }
+}
+
+pub fn Phase.count_in(self) -> CountIn? {
+  claim if self is :opening(counting) | :resuming(counting) {
+    result == some(counting)
+  } else {
+    result is none
+  }
+
+  match self {
+    :opening(counting) | :resuming(counting) => counting
+    :playing | :paused(_) => none
+  }
+}
+
 // A concert that's under way, or under review.
 pub data Show {
   piece: Piece,
@@ -18,15 +50,11 @@ pub data Show {
   is_gala: Bool,
   conductor: Conductor,
   metronome: Metronome,
-  // The piece waits until this is over.
-  count_in: CountIn?,
-  // Whether the opening count-in has run to its end.
-  has_begun: Bool = false,
+  phase: Phase,
   // How many turns the maestro has had in this beat. Each is a chance to press one key.
   turns_taken: Size = 0,
   gesture: Gesture? = none,
   gestures_made: Int = 0,
-  is_paused: Bool = false,
 }
 
 // For the maestro, the metronome ticks for each turn as well as for the beat. So the keys are
@@ -38,7 +66,7 @@ pub fn Show.new(
   conductor: Conductor = :me,
 ) -> Show {
   // **Every concert opens with a whole count-in, and has all of its first beat to come.**
-  claim awaits_count_in(result) and not result.has_begun
+  claim awaits_count_in(result) and result.phase is :opening(_)
   claim identical(result.concert, performance) and result.metronome.left == result.metronome.period
 
   period = if conductor is :maestro { piece.beat / (keys_per_beat + 1) } else { piece.beat }
@@ -48,14 +76,14 @@ pub fn Show.new(
     is_gala,
     conductor,
     metronome: Metronome.new(period),
-    count_in: CountIn(piece.beat),
+    phase: :opening(CountIn(piece.beat)),
   }
 }
 
 // Nothing is ticking, and there are four whole beats to count, at the piece's tempo.
 spec fn awaits_count_in(show: Show) -> Bool {
   show.metronome.since is none
-    and show.count_in is some(counting)
+    and show.phase.count_in() is some(counting)
     and counting.number == 4
     and counting.metronome.since is none
     and counting.metronome.period == show.piece.beat
@@ -64,33 +92,69 @@ spec fn awaits_count_in(show: Show) -> Bool {
 
 // The metronome that gives the next tick.
 pub fn Show.timekeeper(self) -> edit Metronome {
-  if edit @count_in is some(counting) { counting.metronome } else { @metronome }
+  if edit @phase is :opening(counting) | :resuming(counting) {
+    counting.metronome
+  } else {
+    @metronome
+  }
 }
 
-// Holds the show, or lets it run. One that's held has a whole count-in ahead of it.
-pub fn Show.set_running(edit self, is_running: Bool, now: Duration) {
-  claim identical(self, Show { ..old self, metronome: @metronome, count_in: @count_in })
+// Begins a pause, or ends one.
+pub fn Show.toggle_pause(edit self, now: Duration) {
+  claim keeps_its_place(old self, self, now) and @metronome.since is none
 
-  // **Being held starts the count-in again from 4, and nothing else here does.**
-  claim if is_running { @count_in?.number == old @count_in?.number } else { awaits_count_in(self) }
+  // **A whole count-in follows every pause.**
+  claim if old @phase is :paused(_) { awaits_count_in(self) } else { @phase is :paused(_) }
 
-  // **It wins no time in the piece's beat, which doesn't run during a count-in.**
-  claim @metronome.time_left(now) == (old @metronome).time_left(now)
-  claim if old @metronome.since is none and @count_in is not none { @metronome.since is none }
-
-  if is_running { return @timekeeper().set_running(true, now) }
   @metronome.set_running(false, now)
-  @count_in = CountIn(@piece.beat)
+  @phase = if @phase is :paused(_) { @new_count_in() } else { :paused(@phase.has_begun()) }
+}
+
+// Time runs only while the stage can be seen. A pause outlasts whatever the terminal does.
+pub fn Show.set_visible(edit self, is_visible: Bool, now: Duration) {
+  claim keeps_its_place(old self, self, now)
+
+  // **Being out of sight starts the count-in again from 4, and nothing else here does.**
+  claim if old @phase is :paused(_) {
+    identical(self, old self)
+  } else if is_visible {
+    @phase is not :paused(_) and @phase.count_in()?.number == (old @phase).count_in()?.number
+  } else {
+    awaits_count_in(self)
+  }
+
+  // **The piece's beat doesn't run during a count-in.**
+  claim if old @metronome.since is none and @phase is not :playing { @metronome.since is none }
+
+  if @phase is :paused(_) { return }
+  if is_visible { return @timekeeper().set_running(true, now) }
+  @metronome.set_running(false, now)
+  @phase = @new_count_in()
+}
+
+// **Stopping and starting win no time in the piece's beat, and lose none.** Nor do they bring back
+// the opening, or cut it short.
+spec fn keeps_its_place(before: Show, after: Show, now: Duration) -> Bool {
+  identical(after, Show { ..before, metronome: after.metronome, phase: after.phase })
+    and after.metronome.time_left(now) == before.metronome.time_left(now)
+    and after.phase.has_begun() == before.phase.has_begun()
+}
+
+fn Show.new_count_in(self) -> Phase {
+  counting = CountIn(@piece.beat)
+  if @phase.has_begun() { :resuming(counting) } else { :opening(counting) }
 }
 
 // Whether I'm being counted in to less than half of a beat. The maestro needs no warning of that.
 pub fn Show.warns_of_short_beat(self) -> Bool {
-  @count_in is not none and @conductor is :me and @metronome.left < @piece.beat / 2
+  @phase is :resuming(_) and @conductor is :me and @metronome.left < @piece.beat / 2
 }
 
 // Counts in, or else gives the maestro a turn if one is due. If there's neither to do, it returns
 // true, and the caller begins the next beat or the review.
 pub fn Show.tick(edit self, now: Duration) -> Bool {
+  require @phase is not :paused(_)
+
   claim result == is_beat_spent(old self)
   claim if result {
     @turns_taken == 0 and identical(@concert, old @concert)
@@ -98,7 +162,7 @@ pub fn Show.tick(edit self, now: Duration) -> Bool {
     ticks_within_beat(old self, self)
   }
 
-  if @count_in is not none {
+  if @phase is :opening(_) | :resuming(_) {
     @count_down(now)
     return false
   }
@@ -115,22 +179,21 @@ pub fn Show.tick(edit self, now: Duration) -> Bool {
 
 // **The maestro gets three turns in a beat, and no more.** No beat ends during a count-in.
 pub spec fn is_beat_spent(show: Show) -> Bool {
-  show.count_in is none and (show.conductor is :me or show.turns_taken >= 3)
+  show.phase is :playing and (show.conductor is :me or show.turns_taken >= 3)
 }
 
 // **A count-in goes 4, 3, 2, 1, and leaves the concert just as it was.** Then the piece runs. Any
 // other tick within a beat is one of the maestro's turns.
 pub spec fn ticks_within_beat(before: Show, after: Show) -> Bool {
-  if before.count_in is some(counting) {
+  if before.phase.count_in() is some(counting) {
     identical(after.concert, before.concert)
       and after.turns_taken == before.turns_taken
       and if counting.number > 1 {
-        after.count_in?.number == some(counting.number - 1)
+        after.phase.count_in()?.number == some(counting.number - 1)
           and after.metronome == before.metronome
-          and after.has_begun == before.has_begun
+          and after.phase.has_begun() == before.phase.has_begun()
       } else {
-        after.count_in is none
-          and after.has_begun
+        after.phase is :playing
           and after.metronome.since is not none
           and after.metronome.left <= before.metronome.left
       }
@@ -141,14 +204,13 @@ pub spec fn ticks_within_beat(before: Show, after: Show) -> Bool {
 
 // Passes a beat of the count-in. After the last, the piece's own metronome starts.
 fn Show.count_down(edit self, now: Duration) {
-  edit counting = @count_in else panic("there's no count-in")
+  :opening(counting) | :resuming(counting) = edit @phase else panic("there's no count-in")
   if counting.number > 1 {
     counting.number -= 1
     counting.metronome.tick(now)
   } else {
     @metronome.take_over(counting.metronome, now)
-    @count_in = none
-    @has_begun = true
+    @phase = :playing
   }
 }
 
@@ -160,25 +222,25 @@ fn Show.give_maestro_a_turn(edit self) {
 
 // My keys and the maestro's both come here.
 pub fn Show.press(edit self, key: Key) {
-  // **During a count-in, a key can change nothing but the gaze.** So no face is kept for later.
-  claim if old @count_in is not none {
+  // **While the piece waits, a key can change nothing but the gaze.** So no face is kept for later.
+  claim if old @phase is not :playing {
     identical(self, Show { ..old self, concert: @concert })
       and identical(@concert.musicians, old @concert.musicians)
       and @concert.beat == old @concert.beat
   }
 
-  // **Being counted back in wins me nothing at all.**
-  claim if old @count_in is not none and old @has_begun { identical(self, old self) }
+  // **Pausing and being counted back in win me nothing at all.**
+  claim if old @phase is :paused(_) | :resuming(_) { identical(self, old self) }
 
   // **At any other time, I can sweep.**
-  claim if key is :sweep(direction) and (old @count_in is none or not old @has_begun) {
+  claim if key is :sweep(direction) and old @phase is :opening(_) | :playing {
     @concert.aim == (old @concert.aim + if direction is :left { -1 } else { 1 }).clamp(0, 11)
   }
 
   match key {
     // If I could sweep while I'm counted back in, a pause would move my gaze in no time.
-    :sweep(direction) => if @count_in is none or not @has_begun { @concert.sweep(direction) }
-    :express(expression) => if @count_in is none { @express(expression) }
+    :sweep(direction) => if @phase is :opening(_) | :playing { @concert.sweep(direction) }
+    :express(expression) => if @phase is :playing { @express(expression) }
   }
 }
 

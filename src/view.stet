@@ -1,20 +1,20 @@
 // What the screen shows, and what each key does.
 import extra/term_ui as ui
-import extra/tui { Frame, Key }
+import extra/tui { Frame, Key, Style }
 import ./app { App }
 import ./foyer
 import ./metronome { Metronome }
 import ./newspaper
 import ./palette
 import ./podium
-import ./show { Show }
+import ./show { Conductor, Phase, Show }
 import ./stage
 
 // How long a nod or a glare stays on the conductor's face. Another can be made at any time.
 const gesture_time = 450ms
 
 const foyer_help = "↑ ↓ choose    ← → ordinary or gala    enter begin    q quit"
-const stage_help = "← → look    ↑ nod: count +1    ↓ glare: count -1    space pause    q quit"
+const playing_help = "← → look    ↑ nod: count +1    ↓ glare: count -1    space pause    q quit"
 const opening_help = "Get ready    ← → look    space pause    q quit"
 const resuming_help = "Get ready    space pause    q quit"
 const watching_help = "Watch and learn    space pause    q quit"
@@ -58,14 +58,14 @@ fn conduct(edit state: App, columns: Size, rows: Size) {
 
   // Nobody can be conducted from off the screen, so the concert waits.
   fits = columns >= stage.columns and rows >= stage.rows
-  if fits and is_pressed(:char(' '), 'p') { current.is_paused = not current.is_paused }
-  current.set_running(fits and not current.is_paused, ui.elapsed())
+  if fits and is_pressed(:char(' '), 'p') { current.toggle_pause(ui.elapsed()) }
+  current.set_visible(fits, ui.elapsed())
   if not fits {
     return ui.text("The orchestra is waiting for a terminal of {stage.columns} by {stage.rows}.")
   }
 
   ui.canvas((edit frame) => put_in_middle(edit frame, picture_of(current)))
-  if current.is_paused {
+  if current.phase is :paused(_) {
     if ui.is_pressed(:escape) { state.scene = :foyer }
     return
   }
@@ -100,22 +100,21 @@ fn picture_of(current: Show) -> Frame {
   var picture = stage.draw(current.concert, current.gesture)
   podium.draw(edit picture, title_of(current), current.concert, current.gesture?.expression)
   if current.conductor is :maestro { podium.credit_maestro(edit picture) }
-  if not current.is_paused and current.count_in is some(counting) {
+  if current.phase.count_in() is some(counting) {
     podium.draw_count_in(edit picture, counting.number, current.warns_of_short_beat())
   }
 
-  (help, style) = if current.is_paused {
-    (paused_help, palette.gold)
-  } else if current.conductor is :maestro {
-    (watching_help, palette.muted)
-  } else if current.count_in is not none {
-    (if current.has_begun { resuming_help } else { opening_help }, palette.muted)
-  } else {
-    (stage_help, palette.muted)
-  }
-
+  (help, style) = help_on_stage(current.phase, current.conductor)
   stage.put_centered(edit picture, stage.center, stage.rows - 1, help, style)
   picture
+}
+
+table help_on_stage(phase: Phase, conductor: Conductor) -> (Str, Style) {
+  :paused(_)   | _        => (paused_help, palette.gold)
+  _            | :maestro => (watching_help, palette.muted)
+  :opening(_)  | :me      => (opening_help, palette.muted)
+  :playing     | :me      => (playing_help, palette.muted)
+  :resuming(_) | :me      => (resuming_help, palette.muted)
 }
 
 fn title_of(current: Show) -> Text {
