@@ -110,7 +110,7 @@ fn slip_to_copy(player: Musician, musicians: [Musician], bar: Int) -> Slip? {
 
   instrument = try player.part.leader()
   leader = try musicians.first_where(other => other.part.instrument == instrument)
-  if leader.count == bar { none } else { leader.slip_this_bar }
+  leader.slip_for_copycats(bar)
 }
 
 // **A copycat copies the slip that their leader made a bar ago, unless it's been mended.** Nothing

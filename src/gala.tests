@@ -86,7 +86,8 @@ test "some slip can only be mended by putting a keen player wrong" (piece: Piece
   while performance.has_beats_left() {
     performance.next_beat()
     for place, player in performance.musicians {
-      is_new = performance.beat % 4 == 0 and player.fresh_slip is not none and player.is_counting()
+      is_new =
+        performance.beat % 4 == 0 and player.slip_this_bar is not none and player.is_counting()
       if is_new and is_only_reached_with_keen(performance, place) { dilemmas += 1 }
     }
   }

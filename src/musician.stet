@@ -73,10 +73,10 @@ pub type Musician {
   pub readonly entrances: List<Entrance> = [],
   pub readonly nudges: Int = 0,
   pub readonly bars_to_play: Size = 0,
-  // The slip that made the present count, if one did.
-  pub readonly fresh_slip: Slip? = none,
-  // The slip made at the latest barline, even if the count has been moved since.
+  // The slip made at the latest barline. The bubble and copycats each have their own view of it.
   pub readonly slip_this_bar: Slip? = none,
+  // Whether a nod or a glare has moved the count since that barline.
+  pub readonly has_heeded_this_bar: Bool = false,
   // Whether the player has slipped since their last entrance. Slips are written by the true bar, so
   // the silence of someone who is far out can take in two of them.
   pub readonly has_slipped: Bool = false,
@@ -97,8 +97,9 @@ pub spec fn is_untouched(player: Musician) -> Bool {
     and player.entrances.is_empty()
     and player.nudges == 0
     and player.bars_to_play == 0
-    and player.fresh_slip is none
+    and player.slip_for_bubble() is none
     and player.slip_this_bar is none
+    and not player.has_heeded_this_bar
     and not player.has_slipped
     and player.scared_on is none
 }
@@ -109,6 +110,16 @@ pub fn Musician.is_playing(self) -> Bool { @bars_to_play > 0 }
 
 // Whether the player is silent, and has an entrance to come.
 pub fn Musician.is_counting(self) -> Bool { not @is_playing() and @next_cue() is not none }
+
+// A bubble can only show a slip while the count is still the one that the slip made.
+pub fn Musician.slip_for_bubble(self) -> Slip? {
+  if @has_heeded_this_bar { none } else { @slip_this_bar }
+}
+
+// The slip that's passed on at the end of this true bar. Faces only stop it by mending the count.
+pub fn Musician.slip_for_copycats(self, bar: Int) -> Slip? {
+  if @count == bar { none } else { @slip_this_bar }
+}
 
 // Whether the player is down on this beat, by their row's rhythm or because they're hiding.
 pub fn Musician.is_behind_stand(self, beat: Int) -> Bool {
@@ -175,7 +186,7 @@ pub spec fn crosses_barline(before: Musician, after: Musician, bar: Int, copied:
   }
 
   after.count == before.count + step
-    and after.fresh_slip == slip
+    and after.slip_for_bubble() == slip
     and after.slip_this_bar == slip
     and after.has_slipped == (not came_in(before, after) and (before.has_slipped or step != 1))
     and enters_by_count(before, after, bar)
@@ -198,7 +209,7 @@ pub spec fn heeds(
   step = if expression is :nod { 1 } else { -1 }
   is_scared = expression is :glare and before.part.temperament is some(:shy)
   after.count == before.count + step
-    and after.fresh_slip is none
+    and after.slip_for_bubble() is none
     and after.slip_this_bar == before.slip_this_bar
     and after.has_slipped == (not came_in(before, after) and before.has_slipped)
     and enters_by_count(before, after, bar)
@@ -215,9 +226,9 @@ pub fn Musician.begin_bar(edit self, bar: Int, copied: Slip? = none) {
   if @bars_to_play > 0 { @bars_to_play -= 1 }
   due = if @part.leader() is none { @part.slips.get(bar) } else { @copyable(copied) }
   @slip_this_bar = if @is_counting() and not @has_slipped { due } else { none }
-  @fresh_slip = @slip_this_bar
-  if @fresh_slip is not none { @has_slipped = true }
-  @move_count(@fresh_slip?.step else 1, bar)
+  @has_heeded_this_bar = false
+  if @slip_this_bar is not none { @has_slipped = true }
+  @move_count(@slip_this_bar?.step else 1, bar)
 }
 
 // A copycat lets go of a skip that would take their count to their cue or past it.
@@ -232,7 +243,7 @@ pub fn Musician.heed(edit self, expression: Expression, bar: Int, beat: Size) {
   claim heeds(old self, self, expression, bar, beat)
 
   if expression is :glare and @part.temperament is some(:shy) { @scared_on = beat }
-  @fresh_slip = none
+  @has_heeded_this_bar = true
   @nudges += expression.step
   @move_count(expression.step, bar)
 }

@@ -44,7 +44,7 @@ test "a player who is held back into the next rest's slip doesn't slip twice in 
   player.begin_bar(2)
   for _ in 0..6 { player.heed(:glare, 2, 4) }
   player.sit_through(3, 10)
-  expect player.entrances.is_empty() and player.count == 3 and player.fresh_slip is none
+  expect player.entrances.is_empty() and player.count == 3 and player.slip_this_bar is none
 }
 
 test "a player who is hurried out of a rest before its slip doesn't slip twice in the next" {

@@ -107,7 +107,7 @@ test "each slip can be caught, however many earlier ones I let go" (piece: Piece
     for place, player in performance.musicians {
       if performance.beat % 4 != 0 or not player.part.slips.has(performance.bar()) { continue }
       slips_seen += 1
-      if player.fresh_slip is none {
+      if player.slip_this_bar is none {
         // Only someone who came in two bars late can still be playing, and so be spared the slip.
         expect player.is_playing() and player.count == performance.bar() - 2
       } else {
@@ -126,7 +126,7 @@ test "a player who is ahead from earlier skips doesn't skip straight into a solo
   while performance.has_beats_left() {
     performance.next_beat()
     expect not performance.musicians.any(player => {
-      player.fresh_slip is some(:skip) and player.is_playing()
+      player.slip_this_bar is some(:skip) and player.is_playing()
     })
   }
 }

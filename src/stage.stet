@@ -150,7 +150,7 @@ fn above_head(player: Musician, performance: Concert) -> (Text, Style) {
   if player.count < -9 { return ("({player.count})", style) }
 
   // A slip is heard for half a bar, as the number before it and the one after.
-  if player.fresh_slip is some(slip) and performance.beat % concert.beats_per_bar < 2 {
+  if player.slip_for_bubble() is some(slip) and performance.beat % concert.beats_per_bar < 2 {
     return ("({player.count - slip.step},{player.count})", style)
   }
 

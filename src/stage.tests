@@ -86,8 +86,8 @@ fn bubble_for(player: Musician, beat: Size) -> Text {
   count = player.count
   bar = beat / 4 + 1
   if count <= -10 { return "({count})" }
-  if beat % 4 < 2 and player.fresh_slip is some(:skip) { return "({count - 2},{count})" }
-  if beat % 4 < 2 and player.fresh_slip is some(:repeat) { return "({count},{count})" }
+  if beat % 4 < 2 and player.slip_for_bubble() is some(:skip) { return "({count - 2},{count})" }
+  if beat % 4 < 2 and player.slip_for_bubble() is some(:repeat) { return "({count},{count})" }
   if count > bar { return "({count})+{count - bar}" }
   if count < bar { return "({count})-{bar - count}" }
   "({count})"
