@@ -224,18 +224,18 @@ pub fn Musician.begin_bar(edit self, bar: Int, copied: Slip? = none) {
   claim crosses_barline(old self, self, bar, copied)
 
   if @bars_to_play > 0 { @bars_to_play -= 1 }
-  due = if @part.leader() is none { @part.slips.get(bar) } else { @copyable(copied) }
+  due = if @part.leader() is none { @part.slips.get(bar) } else { @unless_skip_to_cue(copied) }
   @slip_this_bar = if @is_counting() and not @has_slipped { due } else { none }
   @has_heeded_this_bar = false
   if @slip_this_bar is not none { @has_slipped = true }
   @move_count(@slip_this_bar?.step else 1, bar)
 }
 
-// A copycat lets go of a skip that would take their count to their cue or past it.
-fn Musician.copyable(self, passed_on: Slip?) -> Slip? {
-  slip = try passed_on
-  cue = try @next_cue()
-  if @count + slip.step < cue { slip } else { none }
+// A copycat lets go of a skip that would take their count to their cue or past it. A repeat is
+// always kept, since it leaves the count where it was, which is short of the cue.
+fn Musician.unless_skip_to_cue(self, copied: Slip?) -> Slip? {
+  would_reach_cue = @next_cue() is some(cue) and @count + Slip.skip.step >= cue
+  if copied is some(:skip) and would_reach_cue { none } else { copied }
 }
 
 // Takes an expression to heart, in this true bar and on this beat of the piece.
