@@ -171,3 +171,13 @@ pub fn Concert.express(edit self, expression: Expression) {
     if @has_eye_of(@musicians[i]) { @musicians[i].heed(expression, bar, @beat) }
   }
 }
+
+// What one key does on the podium, whether it's mine or the maestro's.
+pub type Move = sweep(Direction) | express(Expression)
+
+pub fn Concert.make_move(edit self, move: Move) {
+  match move {
+    :sweep(direction) => @sweep(direction)
+    :express(expression) => @express(expression)
+  }
+}

@@ -96,7 +96,7 @@ test "some slip can only be mended by putting a keen player wrong" (piece: Piece
 }
 
 fn faces_until(performance: Concert, last_beat: Size) -> List<Press> {
-  maestro_presses(performance, last_beat).filter(press => press.key is :express(_))
+  maestro_presses(performance, last_beat).filter(press => press.move is :express(_))
 }
 
 test "until the beat after a slip, the maestro's faces are as if it weren't written" (

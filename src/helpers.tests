@@ -1,6 +1,6 @@
 // Helpers that the tests of several modules share.
-import ./concert { Concert }
-import ./maestro { Key }
+import ./concert { Concert, Move }
+import ./maestro
 import ./musician { Part, Slip }
 import ./seating { Aim, Instrument }
 
@@ -20,16 +20,16 @@ pub fn play_to_end(edit performance: Concert) {
 }
 
 // `aim` is where the gaze was just before the key.
-pub data Press { beat: Size, aim: Aim, key: Key }
+pub data Press { beat: Size, aim: Aim, move: Move }
 
 // Returns each key that the maestro presses, up to and including this beat.
 pub fn maestro_presses(take performance: Concert, last_beat: Size) -> List<Press> {
   var presses = List<Press>()
   loop {
-    for keys_left in [3, 2, 1] {
-      key = maestro.next_key(performance, keys_left) else continue
-      presses.push(Press { beat: performance.beat, aim: performance.aim, key })
-      key.press(edit performance)
+    for moves_left in [3, 2, 1] {
+      move = maestro.next_move(performance, moves_left) else continue
+      presses.push(Press { beat: performance.beat, aim: performance.aim, move })
+      performance.make_move(move)
     }
 
     if performance.beat == last_beat { return presses }

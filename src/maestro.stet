@@ -1,23 +1,21 @@
 // A conductor who presses my keys, at a human's speed. The maestro knows each player's count, cue
 // and way of ducking, but nothing of the slips that are still to come.
-import ./concert { Concert }
+import ./concert { Concert, Move }
 import ./judging
 import ./musician { Expression, Musician }
 import ./review { Review }
-import ./seating { Aim, Direction }
+import ./seating { Aim }
 
-pub const keys_per_beat = 3
+pub const moves_per_beat = 3
 
 // How far ahead the maestro looks for a better moment. This is the longest rhythm of ducking.
 const beats_of_foresight = 9
 
-pub type Key = sweep(Direction) | express(Expression)
-
 // A face that could be made from this aim, after waiting this many beats.
 data Look { aim: Aim, wait: Size, expression: Expression }
 
-// `keys_left` is how many can still be pressed in this beat, counting this one.
-pub fn next_key(performance: Concert, keys_left: Size) -> Key? {
+// `moves_left` is how many can still be made in this beat, counting this one.
+pub fn next_move(performance: Concert, moves_left: Size) -> Move? {
   // **Slips appear on the first beat of a bar, when the maestro makes no face.**
   claim if result is some(:express(_)) { performance.beat % 4 != 0 }
 
@@ -28,7 +26,7 @@ pub fn next_key(performance: Concert, keys_left: Size) -> Key? {
     }
   }
 
-  look = try best_look(performance, keys_left)
+  look = try best_look(performance, moves_left)
   if look.aim < performance.aim { return :sweep(:left) }
   if look.aim > performance.aim { return :sweep(:right) }
   if look.wait == 0 { :express(look.expression) } else { none }
@@ -49,14 +47,14 @@ spec fn is_meant_for(look: Look, player: Musician, performance: Concert) -> Bool
 }
 
 // Weighs the good that each look would do against the wait for it. Returns none if none does good.
-fn best_look(performance: Concert, keys_left: Size) -> Look? {
+fn best_look(performance: Concert, moves_left: Size) -> Look? {
   claim if result is some(look) {
     any player in performance.musicians { is_meant_for(look, player, performance) }
   }
 
   var best: Look? = none, best_worth = 0
   for player in performance.musicians {
-    for look in looks_at(performance, player, keys_left) {
+    for look in looks_at(performance, player, moves_left) {
       worth = relief(performance, look) / (look.wait + 2)
       if worth > best_worth { (best, best_worth) = (look, worth) }
     }
@@ -66,7 +64,7 @@ fn best_look(performance: Concert, keys_left: Size) -> Look? {
 }
 
 // Returns the looks that would move a lost player toward the true bar, and can be got to in time.
-fn looks_at(performance: Concert, player: Musician, keys_left: Size) -> List<Look> {
+fn looks_at(performance: Concert, player: Musician, moves_left: Size) -> List<Look> {
   claim every look in result { is_meant_for(look, player, performance) }
 
   if player.count == performance.bar() { return [] }
@@ -75,7 +73,7 @@ fn looks_at(performance: Concert, player: Musician, keys_left: Size) -> List<Loo
   var looks = List<Look>()
   for aim in seating.aims_at(player.part.instrument.line) {
     for wait in 0..=beats_of_foresight {
-      is_in_reach = (aim - performance.aim).abs() < keys_left + wait * keys_per_beat
+      is_in_reach = (aim - performance.aim).abs() < moves_left + wait * moves_per_beat
       is_first_of_bar = (performance.beat + wait) % concert.beats_per_bar == 0
       look = Look { aim, wait, expression }
       if is_in_reach and not is_first_of_bar and would_see(performance, player, look) {
@@ -116,18 +114,11 @@ fn worry(player: Musician, count: Int, bar: Int) -> Int {
   (count - bar).abs() * if bars_left > 0 { weight / bars_left } else { 100 * weight }
 }
 
-pub fn Key.press(self, edit performance: Concert) {
-  match self {
-    :sweep(direction) => performance.sweep(direction)
-    :express(expression) => performance.express(expression)
-  }
-}
-
 // Has the maestro conduct the whole performance, out of sight, and returns it as it ends.
 pub fn rehearse(take performance: Concert) -> Concert {
   loop {
-    for pressed in 0..keys_per_beat {
-      if next_key(performance, keys_per_beat - pressed) is some(key) { key.press(edit performance) }
+    for made in 0..moves_per_beat {
+      if next_move(performance, moves_per_beat - made) is some(move) { performance.make_move(move) }
     }
 
     if not performance.has_beats_left() { return performance }

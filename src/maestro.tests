@@ -3,8 +3,8 @@ import ./musician { Part, Slip }
 import ./seating { Instrument }
 
 // Returns each key that the maestro presses in the whole piece, with its beat.
-fn keys_for(performance: Concert) -> List<(Int, Key)> {
-  maestro_presses(performance, 4 * performance.last_bar - 1).map(press => (press.beat, press.key))
+fn keys_for(performance: Concert) -> List<(Int, Move)> {
+  maestro_presses(performance, 4 * performance.last_bar - 1).map(press => (press.beat, press.move))
 }
 
 test "the maestro does nothing while everybody counts right" {

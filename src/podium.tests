@@ -85,9 +85,9 @@ test "the tally and the notes follow the entrances of an erratic concert" (
 ) {
   var rng = random.new(seed)
   var performance = piece.perform(edit rng)
-  for move in erratic.moves(seed, piece.bars) {
-    erratic.make(edit performance, move)
-    if move is :beat and performance.beat % 8 == 7 { expect_true_notes(performance) }
+  for step in erratic.steps(seed, piece.bars) {
+    erratic.follow(edit performance, step)
+    if step is :beat and performance.beat % 8 == 7 { expect_true_notes(performance) }
   }
 }
 

@@ -1,8 +1,8 @@
 // A concert as it's given: who conducts it, and how it keeps time through count-ins and pauses.
 // There are no ports here, so the view says when the metronome ticks.
-import ./concert { Concert }
+import ./concert { Concert, Move }
 import ./count_in { CountIn }
-import ./maestro { Key, keys_per_beat }
+import ./maestro { moves_per_beat }
 import ./metronome { Metronome }
 import ./musician { Expression }
 import ./program { Piece }
@@ -69,7 +69,7 @@ pub fn Show.new(
   claim awaits_count_in(result) and result.phase is :opening(_)
   claim identical(result.concert, performance) and result.metronome.left == result.metronome.period
 
-  period = if conductor is :maestro { piece.beat / (keys_per_beat + 1) } else { piece.beat }
+  period = if conductor is :maestro { piece.beat / (moves_per_beat + 1) } else { piece.beat }
   Show {
     piece,
     concert: performance,
@@ -168,7 +168,7 @@ pub fn Show.tick(edit self, now: Duration) -> Bool {
   }
 
   @metronome.tick(now)
-  if @conductor is :maestro and @turns_taken < keys_per_beat {
+  if @conductor is :maestro and @turns_taken < moves_per_beat {
     @give_maestro_a_turn()
     return false
   }
@@ -215,14 +215,14 @@ fn Show.count_down(edit self, now: Duration) {
 }
 
 fn Show.give_maestro_a_turn(edit self) {
-  key = maestro.next_key(@concert, keys_per_beat - @turns_taken)
+  move = maestro.next_move(@concert, moves_per_beat - @turns_taken)
   @turns_taken += 1
-  if key is some(chosen) { @press(chosen) }
+  if move is some(chosen) { @make_move(chosen) }
 }
 
-// My keys and the maestro's both come here.
-pub fn Show.press(edit self, key: Key) {
-  // **While the piece waits, a key can change nothing but the gaze.** So no face is kept for later.
+// My moves and the maestro's both come here.
+pub fn Show.make_move(edit self, move: Move) {
+  // **While the piece waits, I can change nothing but the gaze.** So no face is kept for later.
   claim if old @phase is not :playing {
     identical(self, Show { ..old self, concert: @concert })
       and identical(@concert.musicians, old @concert.musicians)
@@ -233,11 +233,11 @@ pub fn Show.press(edit self, key: Key) {
   claim if old @phase is :paused(_) | :resuming(_) { identical(self, old self) }
 
   // **At any other time, I can sweep.**
-  claim if key is :sweep(direction) and old @phase is :opening(_) | :playing {
+  claim if move is :sweep(direction) and old @phase is :opening(_) | :playing {
     @concert.aim == (old @concert.aim + if direction is :left { -1 } else { 1 }).clamp(0, 11)
   }
 
-  match key {
+  match move {
     // If I could sweep while I'm counted back in, a pause would move my gaze in no time.
     :sweep(direction) => if @phase is :opening(_) | :playing { @concert.sweep(direction) }
     :express(expression) => if @phase is :playing { @express(expression) }

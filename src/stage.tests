@@ -188,14 +188,14 @@ test "every face, bubble, stand and tag is true, all through an erratic gala" (
 
 fn expect_true_throughout(take current: Show, seed: u64) {
   var witnesses = List<Instrument>(), glares: Glares = Set()
-  for move in erratic.moves(seed, current.piece.bars) {
-    match move {
+  for step in erratic.steps(seed, current.piece.bars) {
+    match step {
       :beat => {
         current.concert.next_beat()
         if current.concert.beat % 3 == 0 { current.gesture = none }
       }
-      :sweep(direction) => current.concert.sweep(direction)
-      :express(expression) => {
+      :move(:sweep(direction)) => current.concert.sweep(direction)
+      :move(:express(expression)) => {
         witnesses = moved_by(expression, current.concert)
         if expression is :glare {
           glares.extend(witnesses.map(instrument => (instrument, current.concert.beat)))
@@ -213,11 +213,11 @@ test "every warning comes true, and nobody ducks or returns without one" (piece:
   set_time_limit(120s)
   var rng = random.new(seed)
   var current = Show(piece, gala.perform(piece, edit rng), is_gala: true)
-  for move in erratic.moves(seed, piece.bars) {
-    match move {
+  for step in erratic.steps(seed, piece.bars) {
+    match step {
       :beat => expect_warning_of_next_beat(edit current)
-      :sweep(direction) => current.concert.sweep(direction)
-      :express(expression) => current.express(expression)
+      :move(:sweep(direction)) => current.concert.sweep(direction)
+      :move(:express(expression)) => current.express(expression)
     }
   }
 }

@@ -83,10 +83,10 @@ fn is_due(metronome: Metronome) -> Bool {
 }
 
 fn make_faces(edit current: Show) {
-  if is_pressed(:left, 'a') { current.press(:sweep(:left)) }
-  if is_pressed(:right, 'd') { current.press(:sweep(:right)) }
-  if is_pressed(:up, 'n') { current.press(:express(:nod)) }
-  if is_pressed(:down, 'g') { current.press(:express(:glare)) }
+  if is_pressed(:left, 'a') { current.make_move(:sweep(:left)) }
+  if is_pressed(:right, 'd') { current.make_move(:sweep(:right)) }
+  if is_pressed(:up, 'n') { current.make_move(:express(:nod)) }
+  if is_pressed(:down, 'g') { current.make_move(:express(:glare)) }
 }
 
 // The timer is named after the gesture, so that each one gets its full time.

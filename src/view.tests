@@ -32,15 +32,15 @@ test "every key has its effect, from the first beat of a concert to the last" (s
   }))
 
   var game = Game.playing(expected)
-  on_last_beat: List<erratic.Move> = [:express(:glare), :express(:nod)]
-  for move in erratic.moves(seed, expected.last_bar) + on_last_beat {
-    erratic.make(edit expected, move)
-    match move {
+  on_last_beat: List<erratic.Step> = [:move(:express(:glare)), :move(:express(:nod))]
+  for step in erratic.steps(seed, expected.last_bar) + on_last_beat {
+    erratic.follow(edit expected, step)
+    match step {
       :beat => game.wait(750ms)
-      :sweep(:left) => game.press(if rng.chance(0.5) { left } else { "a" })
-      :sweep(:right) => game.press(if rng.chance(0.5) { right } else { "d" })
-      :express(:nod) => game.press(if rng.chance(0.5) { up } else { "n" })
-      :express(:glare) => game.press(if rng.chance(0.5) { down } else { "g" })
+      :move(:sweep(:left)) => game.press(if rng.chance(0.5) { left } else { "a" })
+      :move(:sweep(:right)) => game.press(if rng.chance(0.5) { right } else { "d" })
+      :move(:express(:nod)) => game.press(if rng.chance(0.5) { up } else { "n" })
+      :move(:express(:glare)) => game.press(if rng.chance(0.5) { down } else { "g" })
     }
 
     expect game.concert() == expected

@@ -1,6 +1,5 @@
 // Playing a performance again, with me or the maestro conducting.
-import /src/concert { Concert }
-import /src/erratic
+import /src/concert { Concert, Move }
 import /src/program { Piece }
 import ./game { Delay, Game, Hold, enter, left, right, up }
 
@@ -153,7 +152,7 @@ test "whatever I do meanwhile, the maestro keeps to the time in which I could ha
 
 // Returns the key that takes the first of these to the second, if one does.
 fn key_between(before: Concert, after: Concert) -> Text? {
-  moves: List<(Text, erratic.Move)> = [
+  moves: List<(Text, Move)> = [
     ("a", :sweep(:left)),
     ("d", :sweep(:right)),
     ("n", :express(:nod)),
@@ -161,7 +160,7 @@ fn key_between(before: Concert, after: Concert) -> Text? {
   ]
   for (key, move) in moves {
     var moved = copy before
-    erratic.make(edit moved, move)
+    moved.make_move(move)
     if moved == after { return key }
   }
 

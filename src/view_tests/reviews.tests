@@ -83,7 +83,7 @@ test "every entrance of a symphony can be scrolled to on the smallest screen" (s
   set_time_limit(120s)
   var game = Game.opened(seed, :symphony)
   var performance = game.concert()
-  for move in erratic.moves(seed, performance.last_bar) { erratic.make(edit performance, move) }
+  for step in erratic.steps(seed, performance.last_bar) { erratic.follow(edit performance, step) }
   game = Game.playing(performance)
   game.wait(750ms)
 
