@@ -4,7 +4,7 @@ import ./concert { Concert }
 import ./gala
 import ./judging { Finding }
 import ./musician { Musician }
-import ./program { Piece }
+import ./pieces { Piece }
 import ./review { Review }
 import ./show { Conductor, Show }
 

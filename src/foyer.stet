@@ -3,7 +3,7 @@ import extra/term_ui as ui
 import extra/tui { Run, Style }
 import ./palette
 import ./podium
-import ./program { Piece }
+import ./pieces { Piece }
 
 // Returns the position in `Piece.all` that's selected now.
 pub fn draw(selected: Size, is_gala: Bool) -> Size {

@@ -4,7 +4,7 @@ import random { Rng }
 import ./concert { Concert }
 import ./maestro
 import ./musician { Part }
-import ./program { Piece, Rest }
+import ./pieces { Piece, Rest }
 
 // Drafts are drawn until one has all that a gala needs. The slowest check comes last.
 pub fn perform(piece: Piece, edit rng: Rng) -> Concert {
@@ -13,9 +13,9 @@ pub fn perform(piece: Piece, edit rng: Rng) -> Concert {
   claim slips_enough(result, piece.gala_slips)
 
   loop {
-    var parts = program.write_parts(piece, edit rng)
+    var parts = pieces.write_parts(piece, edit rng)
     cast(edit parts, piece.temperaments_each, edit rng)
-    program.add_slips(edit parts, piece.gala_slips, edit rng, bars_for_slip)
+    pieces.add_slips(edit parts, piece.gala_slips, edit rng, bars_for_slip)
     if not has_dilemma(parts) { continue }
 
     draft = Concert.new(piece.bars, parts)

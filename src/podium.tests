@@ -2,7 +2,7 @@ import random
 import ./erratic
 import ./helpers { look_at, part_for }
 import ./musician { Part }
-import ./program { Piece }
+import ./pieces { Piece }
 import ./seating { Instrument }
 
 fn drawn(performance: Concert, expression: Expression? = none) -> Text {

@@ -5,7 +5,7 @@ import ./count_in { CountIn }
 import ./maestro { moves_per_beat }
 import ./metronome { Metronome }
 import ./musician { Expression }
-import ./program { Piece }
+import ./pieces { Piece }
 import ./seating { Instrument }
 import ./stage { Gesture }
 

@@ -3,7 +3,7 @@ import ./erratic
 import ./gala
 import ./helpers { Feature, find_face, look_at, part_for, text_in }
 import ./musician { Part, Slip }
-import ./program { Piece }
+import ./pieces { Piece }
 import ./show { Show }
 
 fn text_at(frame: Frame, instrument: Instrument, feature: Feature) -> Text {

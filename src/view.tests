@@ -3,7 +3,7 @@ import random
 import ./concert { Concert }
 import ./erratic
 import ./musician { Part }
-import ./program { Piece }
+import ./pieces { Piece }
 import ./seating
 import ./view_tests/game { Delay, Game, down, duet, enter, escape, left, right, up }
 

@@ -1,7 +1,7 @@
 // The foyer: what it explains, and which concert it opens.
 import crc
 import /src/concert { Concert }
-import /src/program { Piece }
+import /src/pieces { Piece }
 import ./game { Game, down, enter, left, right }
 
 test "the foyer explains the stage, and begins the piece that's chosen" {

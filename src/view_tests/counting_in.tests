@@ -1,6 +1,6 @@
 // The count-in: what I can do in it, how it takes a stall, and when it says SHORT BEAT.
 import random
-import /src/program { Piece }
+import /src/pieces { Piece }
 import /src/seating
 import ./game { Game, Hold, down, duet, enter, escape, left, right, up }
 

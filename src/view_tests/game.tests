@@ -3,7 +3,7 @@ import extra/term_ui as ui
 import /src/app { App }
 import /src/concert { Concert }
 import /src/helpers { part_for, text_in }
-import /src/program { Piece }
+import /src/pieces { Piece }
 import /src/seating { Instrument }
 import /src/view
 import ../show { Show }

@@ -1,7 +1,7 @@
 // Pauses and small terminals, which hold a concert without winning or losing any time.
 import random
 import /src/concert { Concert }
-import /src/program { Piece }
+import /src/pieces { Piece }
 import ./game { Delay, Game, Hold, duet, escape }
 
 test "nothing moves during a pause, and the conductor can't use it to catch up" {

@@ -1,6 +1,6 @@
 // Playing a performance again, with me or the maestro conducting.
 import /src/concert { Concert, Move }
-import /src/program { Piece }
+import /src/pieces { Piece }
 import ./game { Delay, Game, Hold, enter, left, right, up }
 
 test "r plays the same concert again, whatever I did to it, and the next one is unchanged" {
