@@ -27,9 +27,9 @@ pub fn App.new(seed: u64) -> App {
 pub fn App.begin_concert(edit self) {
   piece = Piece.all[@selected]
   performance = if @wants_gala {
-    gala.perform(piece, edit @gala_rng)
+    gala.write_performance(piece, edit @gala_rng)
   } else {
-    piece.perform(edit @rng)
+    piece.write_performance(edit @rng)
   }
 
   @scene = :on_stage(Show(piece, performance, @wants_gala))

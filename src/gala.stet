@@ -7,7 +7,7 @@ import ./musician { Part }
 import ./pieces { Piece, Rest }
 
 // Drafts are drawn until one has all that a gala needs. The slowest check comes last.
-pub fn perform(piece: Piece, edit rng: Rng) -> Concert {
+pub fn write_performance(piece: Piece, edit rng: Rng) -> Concert {
   // **Every gala can be won.**
   claim maestro.gets_five_stars(result)
   claim slips_enough(result, piece.gala_slips)

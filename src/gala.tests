@@ -5,7 +5,7 @@ import ./seating { Instrument }
 
 fn gala_of(piece: Piece, seed: u64) -> Concert {
   var rng = random.new(seed)
-  perform(piece, edit rng)
+  write_performance(piece, edit rng)
 }
 
 test "a gala has its piece's players and length, and its share of each temperament" (seed: u64) {

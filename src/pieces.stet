@@ -26,7 +26,7 @@ const first_cue = 2
 // A player who has slipped can be caught alone for at least this many beats in a row.
 const clear_look_beats = 2
 
-pub fn Piece.perform(self, edit rng: Rng) -> Concert {
+pub fn Piece.write_performance(self, edit rng: Rng) -> Concert {
   var parts = write_parts(self, edit rng)
   add_slips(edit parts, @slips, edit rng, fair_bars)
   Concert.new(@bars, parts)

@@ -4,7 +4,7 @@ import ./musician { Musician }
 
 fn performance_of(piece: Piece, seed: u64) -> Concert {
   var rng = random.new(seed)
-  piece.perform(edit rng)
+  piece.write_performance(edit rng)
 }
 
 fn verdicts(performance: Concert) -> List<Verdict> {

@@ -84,7 +84,7 @@ test "the tally and the notes follow the entrances of an erratic concert" (
   seed: u64,
 ) {
   var rng = random.new(seed)
-  var performance = piece.perform(edit rng)
+  var performance = piece.write_performance(edit rng)
   for step in erratic.steps(seed, piece.bars) {
     erratic.follow(edit performance, step)
     if step is :beat and performance.beat % 8 == 7 { expect_true_notes(performance) }

@@ -67,7 +67,7 @@ test "the players marked in the gaze are the ones whom a glare reaches" (
   aim: Aim,
 ) {
   var rng = random.new(seed)
-  var performance = piece.perform(edit rng)
+  var performance = piece.write_performance(edit rng)
   while performance.beat < beats and performance.has_beats_left() { performance.next_beat() }
   look_at(edit performance, aim)
 
@@ -174,7 +174,7 @@ test "every face, bubble and stand is true, all through an erratic concert" (
 ) {
   set_time_limit(120s)
   var rng = random.new(seed)
-  expect_true_throughout(Show(piece, piece.perform(edit rng)), seed)
+  expect_true_throughout(Show(piece, piece.write_performance(edit rng)), seed)
 }
 
 test "every face, bubble, stand and tag is true, all through an erratic gala" (
@@ -183,7 +183,7 @@ test "every face, bubble, stand and tag is true, all through an erratic gala" (
 ) {
   set_time_limit(120s)
   var rng = random.new(seed)
-  expect_true_throughout(Show(piece, gala.perform(piece, edit rng), is_gala: true), seed)
+  expect_true_throughout(Show(piece, gala.write_performance(piece, edit rng), is_gala: true), seed)
 }
 
 fn expect_true_throughout(take current: Show, seed: u64) {
@@ -212,7 +212,7 @@ fn expect_true_throughout(take current: Show, seed: u64) {
 test "every warning comes true, and nobody ducks or returns without one" (piece: Piece, seed: u64) {
   set_time_limit(120s)
   var rng = random.new(seed)
-  var current = Show(piece, gala.perform(piece, edit rng), is_gala: true)
+  var current = Show(piece, gala.write_performance(piece, edit rng), is_gala: true)
   for step in erratic.steps(seed, piece.bars) {
     match step {
       :beat => expect_warning_of_next_beat(edit current)
@@ -302,7 +302,7 @@ test "a bubble that's out has the color that the foyer explains" {
 
 test "in a full orchestra, nobody's name is covered" {
   var rng = random.new(1)
-  text = draw(Piece.symphony.perform(edit rng), none).text()
+  text = draw(Piece.symphony.write_performance(edit rng), none).text()
   expect Instrument.all.all(instrument => text.contains(instrument.title))
 }
 
