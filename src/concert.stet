@@ -14,7 +14,7 @@ pub type Concert {
   pub readonly last_bar: Int,
   pub readonly musicians: List<Musician>,
   pub readonly beat: Size = 0,
-  pub readonly aim: Aim = 5,
+  pub readonly aim: Aim = seating.straight_ahead,
 }
   // **I'm never left with more than one mistake for each silence.** This holds all through a
   // concert, whatever the conductor does.

@@ -4,6 +4,7 @@ import extra/tui { Run, Style }
 import ./palette
 import ./podium
 import ./pieces { Piece }
+import ./seating
 
 // Returns the position in `Piece.all` that's selected now.
 pub fn draw(selected: Size, is_gala: Bool) -> Size {
@@ -11,7 +12,7 @@ pub fn draw(selected: Size, is_gala: Bool) -> Size {
   ui.spacer()
   ui.canvas(height: :fixed(5), (edit frame) => {
     palette.fill(edit frame)
-    podium.draw_face(edit frame, frame.columns / 2, 0, 5, none)
+    podium.draw_face(edit frame, frame.columns / 2, 0, seating.straight_ahead, none)
   })
 
   ui.label("The baton is lost. Keep every bubble on the true bar, by face alone.", align: :center)

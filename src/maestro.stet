@@ -11,6 +11,10 @@ pub const moves_per_beat = 3
 // How far ahead the maestro looks for a better moment. This is the longest rhythm of ducking.
 const beats_of_foresight = 9
 
+// A look that's this many beats off is worth half as much as one that can be made now. With a
+// larger number, the maestro would wait longer for a cleaner look.
+const beats_of_patience = 2
+
 // A face that could be made from this aim, after waiting this many beats.
 data Look { aim: Aim, wait: Size, expression: Expression }
 
@@ -55,7 +59,7 @@ fn best_look(performance: Concert, moves_left: Size) -> Look? {
   var best: Look? = none, best_worth = 0
   for player in performance.musicians {
     for look in looks_at(performance, player, moves_left) {
-      worth = relief(performance, look) / (look.wait + 2)
+      worth = relief(performance, look) / (look.wait + beats_of_patience)
       if worth > best_worth { (best, best_worth) = (look, worth) }
     }
   }

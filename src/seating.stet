@@ -6,6 +6,9 @@ pub type Line = Int where 0 <= it <= 12
 // Where the conductor is looking. The gaze is two lines wide: this line and the next.
 pub type Aim = Int where 0 <= it <= 11
 
+// Two aims take in the middle line, and this is the left one. Every concert opens with it.
+pub const straight_ahead: Aim = 5
+
 // Each row ducks to a rhythm of a different length, so that two players on one line don't stay in
 // step.
 pub table Row | beats_up: Int | beats_down: Int {

@@ -12,6 +12,14 @@ pub const rows = 24
 pub const center = 40
 const eye_row = 20
 
+// This line of sight runs straight up the screen, and there are six on either side of it.
+const middle_line = 6.0
+
+// How many columns apart two neighboring lines are, for each row from the eye. Front-row players
+// sit three lines apart and seven rows from it, so this just gives each the eight columns that
+// they need.
+const spread_per_row = 0.385
+
 // The gaze is drawn from the back wall to the top of the conductor's head.
 const wall_row = 1
 pub const podium_row = 17
@@ -31,8 +39,8 @@ table face_row(row: Row) -> Int {
 
 // Returns the column where a line of sight crosses a row. The edges of the gaze lie between lines.
 fn column_of(line: F64, row: Int) -> Int {
-  spread = 0.385 * F64(eye_row - row)
-  center + ((line - 6.0) * spread).round().to_int_clamped(-center, center)
+  spread = spread_per_row * F64(eye_row - row)
+  center + ((line - middle_line) * spread).round().to_int_clamped(-center, center)
 }
 
 fn face_cell(instrument: Instrument) -> (Int, Int) {
