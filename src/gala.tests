@@ -1,4 +1,4 @@
-import ./helpers { Press, look_at, maestro_presses }
+import ./helpers { Press, is_fault, look_at, maestro_presses }
 import ./judging
 import ./musician { Expression, Musician }
 import ./seating { Instrument }
@@ -50,7 +50,7 @@ test "if I do nothing, a gala has its slips, one is copied, and there are solos"
 
   expect slipped.size >= least
   expect slipped.any(player => player.part.temperament is some(:copycat(_)))
-  expect judging.findings(performance.musicians).any(found => judging.is_fault(found.verdict()))
+  expect judging.findings(performance.musicians).any(found => is_fault(found.verdict()))
 }
 
 // Plays on from a slip until that player comes in. Returns whether they could be reached, but only

@@ -1,5 +1,6 @@
 // Helpers that the tests of several modules share.
 import ./concert { Concert, Move }
+import ./judging { Verdict }
 import ./maestro
 import ./musician { Part, Slip }
 import ./seating { Aim, Instrument }
@@ -17,6 +18,11 @@ pub fn look_at(edit performance: Concert, aim: Aim) {
 
 pub fn play_to_end(edit performance: Concert) {
   while performance.has_beats_left() { performance.next_beat() }
+}
+
+pub table is_fault(verdict: Verdict) -> Bool {
+  :saved or :unaided               => false
+  :early(_) or :late(_) or :missed => true
 }
 
 // `aim` is where the gaze was just before the key.

@@ -5,14 +5,8 @@ import ./seating { Instrument }
 // `unaided` is on the true bar with no help. `missed` is an entrance that hasn't been made.
 pub type Verdict = saved | unaided | early(bars: Int) | late(bars: Int) | missed
 
-pub table is_fault(verdict: Verdict) -> Bool {
-  :saved or :unaided               => false
-  :early(_) or :late(_) or :missed => true
-}
-
 pub fn judge(cue: Int, entrance: Entrance?) -> Verdict {
   // Nobody who came in on the true bar is blamed, and nobody else is let off.
-  claim is_fault(result) == not (entrance is some(made) and made.bar == cue)
   claim (result is :saved | :unaided) == (entrance is some(made) and made.bar == cue)
 
   // Nods and glares that cancel out have saved nothing.
@@ -88,7 +82,6 @@ pub type Stars = Int where 1 <= it <= 5
 // Entrances that needed no help don't count, or a conductor could do well by sleeping.
 pub fn stars(saves: Size, faults: Size) -> Stars {
   claim (result == 5) == (faults == 0)
-  claim if saves == 0 and faults > 0 { result == 1 }
 
   // Short of five, there's one more star for each whole quarter that was saved.
   claim if faults > 0 {

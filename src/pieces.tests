@@ -1,4 +1,4 @@
-import ./helpers { look_at, play_to_end }
+import ./helpers { is_fault, look_at, play_to_end }
 import ./judging { Verdict }
 import ./musician { Musician }
 
@@ -35,7 +35,7 @@ test "a conductor who waits for a clear look saves every slip" (piece: Piece, se
     if performance.beat % 2 == 0 { mend_lone_players(edit performance) }
   }
 
-  expect not verdicts(performance).any(verdict => judging.is_fault(verdict))
+  expect not verdicts(performance).any(verdict => is_fault(verdict))
   expect verdicts(performance).count(verdict => verdict is :saved) == slip_count(performance)
 }
 

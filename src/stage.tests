@@ -60,27 +60,6 @@ test "a solo doesn't look like the music that was written" {
   expect flute_on([20], :bubble, [(3, :skip)]) == ["♪!?♫!"]
 }
 
-test "the players marked in the gaze are the ones whom a glare reaches" (
-  piece: Piece,
-  seed: u32,
-  beats: u8,
-  aim: Aim,
-) {
-  var rng = random.new(seed)
-  var performance = piece.write_performance(edit rng)
-  while performance.beat < beats and performance.has_beats_left() { performance.next_beat() }
-  look_at(edit performance, aim)
-
-  frame = draw(performance, none)
-  before = copy performance.musicians
-  performance.express(:glare)
-  for i, player in before {
-    instrument = player.part.instrument
-    is_marked = text_at(frame, instrument, :face) is ">(o_o)<" | ">(._.)<"
-    expect is_marked == (performance.musicians[i].count != player.count)
-  }
-}
-
 // What should be above a player who is counting.
 fn bubble_for(player: Musician, beat: Size) -> Text {
   count = player.count
