@@ -1,6 +1,6 @@
 // The state of the interface: which scene I'm in, and how one leads to the next.
 import random { Rng }
-import ./concert { Concert }
+import ./concert
 import ./gala
 import ./judging { Finding }
 import ./musician { Musician }

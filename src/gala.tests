@@ -1,6 +1,6 @@
 import ./helpers { Press, is_fault, look_at, maestro_presses }
 import ./judging
-import ./musician { Expression, Musician }
+import ./musician { Musician }
 import ./seating { Instrument }
 
 fn gala_of(piece: Piece, seed: u64) -> Concert {

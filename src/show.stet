@@ -11,12 +11,16 @@ import ./stage { Gesture }
 
 pub type Conductor = me | maestro
 
-// What a show is doing. The piece only moves while it's `playing`.
+// What a show is doing. The piece only moves while it's `playing`. A terminal that's too small has
+// no phase of its own: it holds a count-in at 4, or leaves a pause as it is.
 pub type Phase =
-  | opening(CountIn)  // before the first beat
+  // The count-in before the first beat.
+  | opening(CountIn)
   | playing
-  | paused(has_begun: Bool)  // leads back to `opening`, or on to `resuming` if the piece has begun
-  | resuming(CountIn)        // after a pause, or a terminal that was too small
+  // A pause leads to `resuming` if the piece has begun, and otherwise back to `opening`.
+  | paused(has_begun: Bool)
+  // Any later count-in.
+  | resuming(CountIn)
 
 // Whether the opening count-in has run to its end.
 fn Phase.has_begun(self) -> Bool {
