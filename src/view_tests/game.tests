@@ -5,8 +5,8 @@ import /src/concert { Concert }
 import /src/helpers { part_for, text_in }
 import /src/pieces { Piece }
 import /src/seating { Instrument }
+import /src/show { Show }
 import /src/view
-import ../show { Show }
 
 pub const up = "\x1b[A"
 pub const down = "\x1b[B"
